@@ -16,6 +16,7 @@ pub type Film {
   pub readonly pressures: List<F64>,  // for each cell, in pascals
   pub readonly supply_flow: F64,
   pub readonly end_flow: F64,
+  unit: F64,
   states: List<State>,
 }
 
@@ -59,7 +60,51 @@ pub fn solve(
   unknowns = settle_states(cells, position, links, levels, edit states)
   (supply_flow, end_flow) = flows(links, levels, states, unknowns)
   pressures = List.filled_by(states.size, cell => pascals(states[cell], unknowns[cell], given))
-  Film { grid: cells, position, pressures, supply_flow, end_flow, states }
+  Film { grid: cells, position, pressures, supply_flow, end_flow, unit: given.unit, states }
+}
+
+// x is toward the angle 0, and y a quarter turn on.
+pub data Force { x: F64, y: F64 }
+
+pub fn Force.toward(angle: F64, size: F64) -> Force {
+  Force { x: size * angle.cos(), y: size * angle.sin() }
+}
+
+pub fn Force.plus(self, other: Force) -> Force { Force { x: @x + other.x, y: @y + other.y } }
+
+pub fn Force.minus(self, other: Force) -> Force { Force { x: @x - other.x, y: @y - other.y } }
+
+pub fn Force.size(self) -> F64 { @x.hypot(@y) }
+
+pub fn Force.angle(self) -> F64 { @y.atan2(@x) }
+
+// The oil's push on the shaft, in pascals * radius^2.
+pub fn Film.force(self) -> Force {
+  var x = 0.0, y = 0.0
+  for i, sector in @grid.sectors {
+    var push = 0.0
+    for j, ring in @grid.rings { push += 2.0 * ring.size() * @pressures[@grid.cell(i, j)] }
+    x -= push * (sector.end.sin() - sector.start.sin())
+    y += push * (sector.end.cos() - sector.start.cos())
+  }
+
+  Force { x, y }
+}
+
+// The oil's drag on the shaft, in pascals * radius^2 * clearance. As in the handbooks, a broken
+// film drags as a whole one would, which errs on the hot side, and a groove is too deep to drag.
+pub fn Film.torque(self) -> F64 {
+  var shear = 0.0
+  for i, sector in @grid.sectors {
+    per_length = sector.size() / @position.gap(sector.middle())
+    for j, ring in @grid.rings {
+      if not @grid.is_groove[@grid.cell(i, j)] { shear += 2.0 * ring.size() * per_length }
+    }
+  }
+
+  force = @force()
+  forward = force.y * @position.angle.cos() - force.x * @position.angle.sin()
+  @unit * shear / 6.0 + @position.eccentricity * forward / 2.0
 }
 
 // A whole cell that has settled is below 0 by no more than rounding.

@@ -74,3 +74,51 @@ test "the film breaks just past its thinnest point, at the stated pressure" {
   expect pressure_at(film, 0.1, 0).1 > 1e6
   expect pressure_at(film, 1.0, 0).1 == cavitation
 }
+
+test "a centered shaft has Petroff's friction on the lands, and the groove's push" {
+  groove = Groove { angle: 1.0, half_arc: 0.25, half_length: 1.0 }
+  given = Pressures { unit: 6.0, supply: 0.0, cavitation: 0.0 }
+  sleeve = Sleeve { half_length: 1.0, grooves: [groove] }
+  centered = Position { eccentricity: 0.0, angle: 0.0 }
+  unfed = solve(sleeve, centered, given, grid.standard)
+  expect unfed.torque().is_near(2.0 * (tau - 0.5), 1e-9)
+  expect unfed.force().size() < 1e-9
+
+  fed = solve(sleeve, centered, Pressures { ..given, supply: 100.0 }, grid.standard)
+  expect fed.force().angle().is_near(1.0 - pi, 0.002)
+  expect fed.force().size() > 100.0 * 2.0 * 0.5
+}
+
+// Raimondi and Boyd's table for a full bearing, which is fed along a line at the widest gap.
+// `friction` is f * R / c, and `leak` is the flow from the ends over R * c * N * L.
+table Published | slenderness: F64 | off_center: F64 | sommerfeld: F64 | attitude: F64
+    | friction: F64 | leak: F64 {
+  square_20 | 1.0 | 0.2  | 0.631   | 74.02 | 12.8  | 1.005
+  square_40 | 1.0 | 0.4  | 0.264   | 63.10 | 5.79  | 1.983
+  square_60 | 1.0 | 0.6  | 0.121   | 50.58 | 3.22  | 2.944
+  square_80 | 1.0 | 0.8  | 0.0446  | 36.22 | 1.70  | 3.890
+  square_90 | 1.0 | 0.9  | 0.0188  | 26.45 | 1.05  | 4.356
+  square_97 | 1.0 | 0.97 | 0.00474 | 15.47 | 0.514 | 4.690
+  short_40  | 0.5 | 0.4  | 0.779   | 61.45 | 17.0  | 2.368
+  short_60  | 0.5 | 0.6  | 0.319   | 48.14 | 8.10  | 3.541
+  short_80  | 0.5 | 0.8  | 0.0923  | 33.31 | 3.26  | 4.728
+  short_90  | 0.5 | 0.9  | 0.0313  | 23.66 | 1.60  | 5.343
+}
+
+test "load, attitude, friction and flow agree with Raimondi and Boyd" {
+  row = each(Published.all)
+  line = Groove { angle: pi, half_arc: 0.001, half_length: row.slenderness }
+  film = solve(
+    Sleeve { half_length: row.slenderness, grooves: [line] },
+    Position { eccentricity: row.off_center, angle: 0.0 },
+    Pressures { unit: 1.0, supply: 0.0, cavitation: 0.0 },
+    grid.standard,
+  )
+
+  load = film.force().size()
+  sommerfeld = 4.0 * row.slenderness / (6.0 * tau * load)
+  expect sommerfeld.is_near(row.sommerfeld, 0.03 * row.sommerfeld)
+  expect (180.0 - film.force().angle().to_degrees()).is_near(row.attitude, 1.0)
+  expect (film.torque() / load).is_near(row.friction, 0.03 * row.friction)
+  expect (film.end_flow * pi / (2.0 * row.slenderness)).is_near(row.leak, 0.03 * row.leak)
+}
