@@ -122,3 +122,21 @@ test "load, attitude, friction and flow agree with Raimondi and Boyd" {
   expect (film.torque() / load).is_near(row.friction, 0.03 * row.friction)
   expect (film.end_flow * pi / (2.0 * row.slenderness)).is_near(row.leak, 0.03 * row.leak)
 }
+
+table Feed   | half_arc: F64 | half_length: F64 {
+  hole       | 0.05          | 0.05
+  slot       | 0.2           | 0.4
+  all_around | pi            | 0.1
+}
+
+test "cells of half the size change the force by under 2%, and the flow by under 5%" {
+  feed = each(Feed.all)
+  groove = Groove { angle: 2.6, half_arc: feed.half_arc, half_length: feed.half_length }
+  sleeve = Sleeve { half_length: 0.5, grooves: [groove] }
+  position = Position { eccentricity: each(0.6, 0.99), angle: 0.0 }
+  given = Pressures { unit: 1.0, supply: 0.1, cavitation: 0.0 }
+  usual = solve(sleeve, position, given, grid.standard)
+  fine = solve(sleeve, position, given, Resolution { around: 144, along: 16 })
+  expect usual.force().minus(fine.force()).size() < 0.02 * fine.force().size()
+  expect usual.end_flow.is_near(fine.end_flow, 0.05 * fine.end_flow)
+}

@@ -49,6 +49,8 @@ pub fn Grid.new(sleeve: Sleeve, position: Position, resolution: Resolution) -> G
 // The same direction, as an angle from -pi to pi.
 pub fn shortest_turn(angle: F64) -> F64 { (angle + pi).floor_mod(tau) - pi }
 
+fn Groove.is_all_around(self) -> Bool { @half_arc >= pi }
+
 fn Groove.covers(self, angle: F64, from_middle: F64) -> Bool {
   from_middle < @half_length and shortest_turn(angle - @angle).abs() <= @half_arc
 }
@@ -72,7 +74,7 @@ fn cut_sectors(sleeve: Sleeve, position: Position, resolution: Resolution) -> Li
   })
 
   for groove in sleeve.grooves {
-    if groove.half_arc >= pi { continue }
+    if groove.is_all_around() { continue }
     for offset in groove.cuts_near_edge(resolution) {
       cuts.push(groove.angle - groove.half_arc - offset)
       cuts.push(groove.angle + groove.half_arc + offset)
@@ -85,12 +87,18 @@ fn cut_sectors(sleeve: Sleeve, position: Position, resolution: Resolution) -> Li
 
 // The cuts crowd toward the end, where the pressure drops to that of the air.
 fn cut_rings(sleeve: Sleeve, resolution: Resolution) -> List<Span> {
-  var cuts = List.filled_by(resolution.along, index => {
-    sleeve.half_length * (pi / 2.0 * F64(index) / F64(resolution.along)).sin()
+  // Beside a groove that goes all around, the pressure both rises and falls across our half, which
+  // takes twice the cells.
+  all_around = sleeve.grooves.filter(groove => groove.is_all_around())
+  moat = all_around.max_by(groove => groove.half_length)?.half_length
+  count = if moat is none { resolution.along } else { 2 * resolution.along }
+  first = moat else 0.0
+  var cuts = List.filled_by(count, index => {
+    first + (sleeve.half_length - first) * (pi / 2.0 * F64(index) / F64(count)).sin()
   })
 
   for groove in sleeve.grooves {
-    if groove.half_length >= sleeve.half_length { continue }
+    if groove.is_all_around() or groove.half_length >= sleeve.half_length { continue }
     for offset in groove.cuts_near_edge(resolution) { cuts.push(groove.half_length + offset) }
   }
 
