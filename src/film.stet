@@ -40,7 +40,7 @@ pub fn solve(
   position: Position,
   given: Pressures,
   resolution: Resolution,
-  nearby: Film? = none,
+  nearby: read Film? = none,
 ) -> Film {
   require 0.0 <= position.eccentricity < 1.0, given.unit > 0.0
   require given.cavitation <= 0.0 <= given.supply
@@ -154,7 +154,7 @@ fn to_edge(cells: Grid, cell: Int, span: grid.Span) -> F64 {
   if cells.is_groove[cell] { 0.0 } else { span.size() / 2.0 }
 }
 
-fn first_states(cells: Grid, nearby: Film?) -> List<State> {
+fn first_states(cells: Grid, nearby: read Film?) -> List<State> {
   var states = cells.is_groove.map(is_groove => if is_groove { State.groove } else { State.whole })
   film = nearby else return states
   for i, sector in cells.sectors {
@@ -178,7 +178,11 @@ fn settle_states(
   levels: Levels,
   edit states: [State],
 ) -> List<F64> {
-  rounding = 1e-12 * (1.0 + levels.supply)
+  // A rounding error in a flow shows up in a pressure divided by the gap cubed.
+  roundings = cells.sectors.map(sector => {
+    1e-12 * levels.supply + 1e-13 / position.gap(sector.end).powi(3)
+  })
+
   throat = cells.sectors.find_min_by(sector => position.gap(sector.end)) else panic("no sectors")
   for _ in 0..cells.sectors.size + cells.rings.size {
     // Whatever oil passes a wider gap fills the narrowest. Saying so rules out a ring that's broken
@@ -192,10 +196,10 @@ fn settle_states(
     var is_settled = true
     for cell, unknown in unknowns {
       edit state = states[cell]
-      if state is :whole and unknown < -rounding {
+      if state is :whole and unknown < -roundings[cell / cells.rings.size] {
         state = :broken
         is_settled = false
-      } else if state is :broken and unknown > rounding {
+      } else if state is :broken and unknown > 1e-12 * (1.0 + levels.supply) {
         state = :whole
         is_settled = false
       }

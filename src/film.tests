@@ -140,3 +140,15 @@ test "cells of half the size change the force by under 2%, and the flow by under
   expect usual.force().minus(fine.force()).size() < 0.02 * fine.force().size()
   expect usual.end_flow.is_near(fine.end_flow, 0.05 * fine.end_flow)
 }
+
+test "a film that's given no oil settles, and has no pressure" {
+  ring = Groove { angle: 0.0, half_arc: pi, half_length: 0.1 }
+  film = solve(
+    Sleeve { half_length: 0.65, grooves: [ring] },
+    Position { eccentricity: 0.999, angle: 0.05 },
+    Pressures { unit: 1.0, supply: 0.0, cavitation: 0.0 },
+    grid.standard,
+  )
+
+  expect film.force().size() < 1e-4 and film.end_flow.abs() < 1e-9
+}

@@ -1,0 +1,69 @@
+import ./grid { Groove }
+
+const coarse = Resolution { around: 24, along: 3 }
+const fed = Pressures { unit: 1e6, supply: 1e5, cavitation: 0.0 }
+
+fn grooved_at(angles: [F64]) -> Sleeve {
+  Sleeve {
+    half_length: 1.0,
+    grooves: angles.map(angle => Groove { angle, half_arc: 0.15, half_length: 0.8 }),
+  }
+}
+
+test "it finds the place from which a load was worked out" {
+  sleeve = grooved_at([each(pi, -pi / 2.0)])
+  position = Position { eccentricity: each(0.3, 0.5, 0.9, 0.995), angle: 0.7 }
+  force = film.solve(sleeve, position, fed, coarse).force()
+  rest = find_rest(sleeve, Force { x: -force.x, y: -force.y }, fed, coarse)
+  expect rest.outcome == :floats
+  expect (1.0 - rest.film.position.eccentricity).is_near(
+    1.0 - position.eccentricity,
+    1e-3 * (1.0 - position.eccentricity),
+  )
+  expect grid.shortest_turn(rest.film.position.angle - 0.7).abs() < 1e-3
+}
+
+test "a shaft with no load stays centered between two equal grooves, and one groove pushes it off" {
+  unloaded = Force { x: 0.0, y: 0.0 }
+  between = find_rest(grooved_at([pi / 2.0, -pi / 2.0]), unloaded, fed, coarse)
+  expect between.outcome == :floats and between.film.position.eccentricity < 1e-4
+  pushed = find_rest(grooved_at([pi]), unloaded, fed, coarse)
+  expect pushed.outcome == :floats and pushed.film.position.eccentricity > 0.01
+}
+
+test "a film that can't be cavitated puts the shaft at a right angle to the load" {
+  given = Pressures { unit: 1.0, supply: 0.0, cavitation: -100.0 }
+  sleeve = Sleeve { half_length: 1.0, grooves: [] }
+  rest = find_rest(sleeve, Force.toward(1.0, 1.0), given, coarse)
+  expect rest.outcome == :floats
+  expect rest.film.position.angle.is_near(1.0 + pi / 2.0, 0.01)
+}
+
+test "too great a load collapses the film" {
+  expect find_rest(grooved_at([pi]), Force.toward(0.0, 1e10), fed, coarse).outcome == :collapses
+}
+
+test "of two places that carry a load, it takes the one with the thinner film" {
+  sleeve = grooved_at([-pi / 2.0])
+  force = film.solve(sleeve, Position { eccentricity: 0.05, angle: 0.7 }, fed, coarse).force()
+  load = Force { x: -force.x, y: -force.y }
+  rest = find_rest(sleeve, load, fed, coarse)
+  expect rest.outcome == :floats and rest.film.position.eccentricity > 0.5
+  expect rest.film.force().plus(load).size() < 1e-3 * load.size()
+}
+
+test "a load that bears on a groove thins the film, and starves it if that's the only groove" {
+  load = Force.toward(0.0, 2e6)
+  clear = find_rest(grooved_at([pi]), load, fed, coarse)
+  across = find_rest(grooved_at([0.0, pi]), load, fed, coarse)
+  expect clear.outcome == :floats and across.outcome == :floats
+  expect across.film.position.eccentricity > clear.film.position.eccentricity + 0.05
+  expect find_rest(grooved_at([0.0]), load, fed, coarse).outcome == :collapses
+}
+
+test "a slow, light shaft between strong grooves is pushed off center, and still found" {
+  given = Pressures { unit: 1.0, supply: 3.0, cavitation: 0.0 }
+  rest =
+    find_rest(grooved_at([1.75, 1.75 + pi]), Force.toward(0.0, each(0.01, 1.0, 8.0)), given, coarse)
+  expect rest.outcome == :floats
+}
