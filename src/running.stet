@@ -1,0 +1,149 @@
+// Finds how a bearing runs in one duty: the temperature at which the oil carries off the heat of
+// its own friction, and the film that it makes there.
+//
+// The whole film has one temperature, which is that of the oil that leaves.
+import math { tau }
+import ./bearings { Bearing, Clearance, Duty, Supply }
+import ./film { Force, Pressures }
+import ./grid { Resolution }
+import ./oils { Oil }
+import ./roots { Search }
+import ./shaft
+
+// Rough cells are far quicker, and leave the proper ones only the last degree to find.
+const rough = Resolution { around: 24, along: 3 }
+
+// Taylor's number, above which the oil forms vortices and the Reynolds equation no longer holds.
+const laminar_limit = 41.3
+
+pub data Setup { bearing: Bearing, supply: Supply, oil: Oil, clearance_um: Clearance, duty: Duty }
+
+pub data Figures {
+  film_um: F64,   // the thinnest
+  film_deg: F64,  // where that is
+  eccentricity: F64,
+  temperature_c: F64,
+  viscosity_cst: F64,
+  friction_w: F64,
+  torque_nm: F64,
+  flow_l_min: F64,
+  peak_pa: F64,
+  lowest_pa: F64,
+}
+
+// Why a duty has no figures.
+pub table Trouble | message: Str {
+  collapses       | "the film can't carry the load"
+  above_table     | "the oil would run hotter than its table goes"
+  below_table     | "the oil would run colder than its table goes"
+  turbulent       | "the film would be turbulent"
+  unsettled       | "no steady balance was found"
+}
+
+pub type Run = steady(Figures) | troubled(Trouble)
+
+pub fn Setup.run(self, resolution: Resolution = grid.standard) -> Run {
+  claim if result is :steady(figures) {
+    @oil.coldest_c() <= figures.temperature_c <= @oil.hottest_c()
+      and figures.lowest_pa >= @supply.cavitation_kpa * 1000.0
+  }
+
+  if @supply.temperature_c > @oil.hottest_c() { return :troubled(:above_table) }
+  usual_c = @supply.temperature_c + 15.0
+  guess_c = @balance_heat(rough, usual_c).1.temperature_c catch film.Unsettled(_) { usual_c }
+  (outcome, trial) = @balance_heat(resolution, guess_c) catch film.Unsettled(_) {
+    return :troubled(:unsettled)
+  }
+
+  if trouble(outcome, trial.rest.outcome) is some(reason) { return :troubled(reason) }
+  if @is_turbulent(trial.viscosity_cst) { return :troubled(:turbulent) }
+  :steady(@figures(trial))
+}
+
+// A film that collapses at the table's cold end might still hold in colder oil.
+table trouble(heat: roots.Outcome, rest: shaft.Outcome) -> Trouble? {
+  :found | :floats    => none
+  :below | _          => :below_table
+  _      | :collapses => :collapses
+  :above | _          => :above_table
+  _      | _          => :unsettled
+}
+
+// How the bearing would run if its oil were at this temperature.
+data Trial {
+  temperature_c: F64,
+  viscosity_cst: F64,
+  rest: shaft.Rest,
+  torque_nm: F64,
+  flow_m3_s: F64,
+}
+
+// The search stays inside the oil's table, so a balance beyond it is never estimated.
+fn Setup.balance_heat(self, resolution: Resolution, guess_c: F64) -> (roots.Outcome, Trial) {
+  low = max(@oil.coldest_c(), @supply.temperature_c)
+  temperatures = Search { low, high: @oil.hottest_c(), tolerance: 1e-3 }
+  slope = 0.02 + 1.0 / (guess_c - @supply.temperature_c + 1.0)
+  var latest: Trial? = none
+  outcome = temperatures.run(guess_c, slope, temperature_c => {
+    trial = @try_at(temperature_c, resolution)
+    spare = @spare_cooling(trial)
+    latest = trial
+    spare
+  })
+
+  (outcome, latest else panic("a search tries at least one temperature"))
+}
+
+// The heat that the oil carries off, less what friction makes. It's a share of the friction's heat
+// and one more degree's worth, so that a bearing which barely warms can settle too.
+fn Setup.spare_cooling(self, trial: Trial) -> F64 {
+  watts_per_degree = trial.flow_m3_s * @oil.density_kg_m3 * @oil.specific_heat_j_kg_k
+  carried_w = watts_per_degree * (trial.temperature_c - @supply.temperature_c)
+  friction_w = trial.torque_nm * @radians_per_s()
+  (carried_w - friction_w) / (friction_w.abs() + watts_per_degree.abs())
+}
+
+fn Setup.try_at(self, temperature_c: F64, resolution: Resolution) -> Trial {
+  viscosity_cst = @oil.cst_at(temperature_c) else panic("the search stays inside the table")
+  pascal_seconds = viscosity_cst * 1e-6 * @oil.density_kg_m3
+  radius = @bearing.radius_m()
+  given = Pressures {
+    unit: 6.0 * pascal_seconds * @radians_per_s() * (radius / @gap_m()).powi(2),
+    supply: @supply.pressure_kpa * 1000.0,
+    cavitation: @supply.cavitation_kpa * 1000.0,
+  }
+
+  load = Force.toward(@duty.to_film_angle(@duty.load_deg), @duty.load_n / radius.powi(2))
+  rest = shaft.find_rest(@bearing.sleeve(@duty), load, given, resolution)
+  volume = radius.powi(2) * @gap_m()
+  torque_nm = rest.film.torque() * volume
+  flow_m3_s = rest.film.end_flow * @radians_per_s() * volume / 2.0
+  Trial { temperature_c, viscosity_cst, rest, torque_nm, flow_m3_s }
+}
+
+fn Setup.figures(self, trial: Trial) -> Figures {
+  position = trial.rest.film.position
+  pressures = trial.rest.film.pressures
+  Figures {
+    film_um: @gap_m() * 1e6 * (1.0 - position.eccentricity),
+    film_deg: @duty.from_film_angle(position.angle),
+    eccentricity: position.eccentricity,
+    temperature_c: trial.temperature_c,
+    viscosity_cst: trial.viscosity_cst,
+    friction_w: trial.torque_nm * @radians_per_s(),
+    torque_nm: trial.torque_nm,
+    flow_l_min: trial.flow_m3_s * 60_000.0,
+    peak_pa: pressures.max() else panic("a film has cells"),
+    lowest_pa: pressures.min() else panic("a film has cells"),
+  }
+}
+
+fn Setup.is_turbulent(self, viscosity_cst: F64) -> Bool {
+  reynolds = @radians_per_s() * @bearing.radius_m() * @gap_m() / (viscosity_cst * 1e-6)
+  reynolds * (@gap_m() / @bearing.radius_m()).sqrt() > laminar_limit
+}
+
+fn Setup.radians_per_s(self) -> F64 { @duty.speed_rpm.abs() * tau / 60.0 }
+
+// The gap around a centered shaft, which is half of the clearance.
+fn Setup.gap_m(self) -> F64 { F64(@clearance_um) * 0.5e-6 }

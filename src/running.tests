@@ -1,0 +1,104 @@
+import math { pi }
+import ./bearings { Groove }
+import ./oils { Reading }
+
+fn oil_between(cold: (F64, F64), hot: (F64, F64)) -> Oil {
+  Oil {
+    name: "oil",
+    viscosity: [
+      Reading { temperature_c: cold.0, cst: cold.1 },
+      Reading { temperature_c: hot.0, cst: hot.1 },
+    ],
+  }
+}
+
+fn pump() -> Setup {
+  Setup {
+    bearing: Bearing {
+      diameter_mm: 100.0,
+      length_mm: 100.0,
+      shaft_ra_um: 0.4,
+      sleeve_ra_um: 0.8,
+      grooves: [Groove { center_deg: 200.0, arc_deg: 20.0, length_mm: 80.0 }],
+    },
+    supply: Supply { pressure_kpa: 100.0, temperature_c: 45.0, cavitation_kpa: -20.0 },
+    oil: oil_between((40.0, 46.0), (100.0, 6.8)),
+    clearance_um: 150,
+    duty: Duty { name: "full", load_n: 20_000.0, speed_rpm: 1500.0 },
+  }
+}
+
+fn steady(setup: Setup, resolution: Resolution = rough) -> Figures {
+  :steady(figures) = setup.run(resolution) else panic("it should run steadily")
+  figures
+}
+
+// With 0.03 Pa s, 25 turns a second and R / c = 500, the Sommerfeld number is 0.121. The handbook
+// then gives an eccentricity of 0.6, f R / c = 3.22, and a flow from the ends of 2.944 R c N L.
+test "a handbook case comes out right in workshop units" {
+  var setup = pump()
+  setup.bearing.grooves = [Groove { center_deg: 230.58, arc_deg: 0.1, length_mm: 99.999 }]
+  setup.supply = Supply { pressure_kpa: 0.0, temperature_c: 45.0, cavitation_kpa: 0.0 }
+  setup.oil = Oil { ..oil_between((0.0, 30.0), (200.0, 30.0)), density_kg_m3: 1000.0 }
+  setup.clearance_um = 200
+  setup.duty.load_n = 15_496.0
+  figures = steady(setup, grid.standard)
+  expect figures.film_um.is_near(40.0, 0.5) and figures.film_deg.is_near(50.58, 1.0)
+  expect figures.torque_nm.is_near(4.99, 0.1) and figures.friction_w.is_near(784.0, 15.0)
+  expect figures.flow_l_min.is_near(2.208, 0.04)
+  expect figures.temperature_c.is_near(55.65, 0.3)
+  expect figures.peak_pa.is_near(1.5496e6 / 0.415, 1e5) and figures.lowest_pa == 0.0
+}
+
+test "the oil carries off the friction's heat, at the viscosity of its own temperature" {
+  var setup = pump()
+  setup.clearance_um = each(80, 250)
+  setup.duty.speed_rpm = each(100.0, 3000.0)
+  figures = steady(setup)
+  rise = figures.friction_w / (figures.flow_l_min / 60_000.0 * 860.0 * 2000.0)
+  expect figures.temperature_c.is_near(45.0 + rise, 0.001 * (rise + 1.0))
+  expect setup.oil.cst_at(figures.temperature_c) == figures.viscosity_cst
+  expect figures.friction_w.is_near(figures.torque_nm * setup.duty.speed_rpm * pi / 30.0, 1e-6)
+  expect figures.lowest_pa == -20_000.0
+}
+
+test "a tighter bearing runs hotter, and a heavier load thins the film" {
+  usual = steady(pump())
+  expect steady(Setup { ..pump(), clearance_um: 100 }).temperature_c > usual.temperature_c + 2.0
+  var heavy = pump()
+  heavy.duty.load_n = 40_000.0
+  expect steady(heavy).film_um < usual.film_um - 2.0
+}
+
+test "a duty in reverse is the mirror image of one going forward" {
+  var forward = pump(), backward = pump()
+  forward.duty.load_deg = 30.0
+  backward.duty = Duty { ..forward.duty, speed_rpm: -1500.0, load_deg: -30.0 }
+  backward.bearing.grooves[0].center_deg = -200.0
+  expect steady(backward).film_um == steady(forward).film_um
+  expect steady(backward).film_deg.is_near(360.0 - steady(forward).film_deg, 1e-9)
+  expect 30.0 < steady(forward).film_deg < 120.0
+}
+
+test "a balance outside the oil's table isn't estimated" {
+  var setup = pump()
+  setup.oil = oil_between((20.0, 133.0), each((40.0, 46.0), (45.0, 37.0), (48.0, 32.0)))
+  expect setup.run(rough) == :troubled(:above_table)
+  setup.oil = oil_between((80.0, 11.1), (100.0, 6.8))
+  expect setup.run(rough) == :troubled(:below_table)
+}
+
+test "oil may be fed colder than its table, if the film warms into it" {
+  var setup = pump()
+  setup.supply.temperature_c = 35.0
+  expect steady(setup).temperature_c > 40.0
+}
+
+test "a crushing load and a racing shaft have no figures" {
+  var crushed = pump(), racing = pump()
+  crushed.duty = Duty { name: "crawl", load_n: 1e6, speed_rpm: 1.0 }
+  expect crushed.run(rough) == :troubled(:collapses)
+  racing.clearance_um = 600
+  racing.duty.speed_rpm = 15_000.0
+  expect racing.run(rough) == :troubled(:turbulent)
+}
