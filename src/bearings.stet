@@ -23,7 +23,7 @@ pub type Rpm = F64
     "must be from 0.001 to 1000000 either way, as a shaft at rest has no film"
 
 // The bore less the shaft's diameter, in micrometers, at the running temperature.
-pub type Clearance = Int where 1 <= it <= 100_000
+pub type Clearance = Int where 1 <= it <= 1_000_000
 
 // It's halfway along the bearing. `length_mm` is measured along the shaft.
 pub data Groove { center_deg: Degrees, arc_deg: Arc, length_mm: Millimeters }

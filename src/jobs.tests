@@ -1,0 +1,65 @@
+const example: [u8] = embed "../examples/pump.json"
+
+test "the example reads, with its defaults" {
+  job = parse(example)
+  expect job.limits.roughness_factor == 4.0 and job.duties[0].load_deg == 0.0
+  expect job.oils.map(oil => oil.density_kg_m3) == [860.0, 870.0, 875.0]
+  expect job.sweep().clearances().size == 25
+  expect job.is_thin_film(2000) and not job.is_thin_film(2001)
+}
+
+table Mistake   | right: Str                | wrong: Str                      | message: Str {
+  misspelled    | `"load_deg"`              | `"load_degs"`                   | "load_degs"
+  negative_size | `"diameter_mm": 100`      | `"diameter_mm": -100`           | "bearing.diameter_mm"
+  smooth        | `"shaft_ra_um": 0.4`      | `"shaft_ra_um": 0`              | "bearing.shaft_ra_um"
+  open_groove   | `"length_mm": 60`         | `"length_mm": 80`               | "reaches its ends"
+  no_cavitation | `, "cavitation_kpa": 0`   | ""                              | "cavitation_kpa"
+  absolute      | `"cavitation_kpa": 0`     | `"cavitation_kpa": 101`         | "a vacuum"
+  at_rest       | `"speed_rpm": 150`        | `"speed_rpm": 0`                | "a shaft at rest has no film"
+  endless_load  | `"load_n": 12000`         | `"load_n": 1e999`               | "duties[0].load_n"
+  cold_limit    | `"max_temperature_c": 75` | `"max_temperature_c": 45`       | "must be above"
+  lax_limit     | `75 }`                    | `75, "roughness_factor": 0.9 }` | "limits.roughness_factor"
+  backward      | `"from": 60`              | `"from": 301`                   | "above its"
+  no_step       | `"step": 10`              | `"step": 0`                     | "clearances_um.step"
+  twins         | `"VG 46"`                 | `"VG 32"`                       | "two oils of the same name"
+}
+
+test "a mistake in a job is refused, and named" {
+  mistake = each(Mistake.all)
+  message = {
+    _ = parse(example.replace(mistake.right, mistake.wrong))
+    "accepted"
+  } catch e {
+    "{e}"
+  }
+
+  expect message.contains(mistake.message)
+}
+
+test "a job needs a duty, an oil and a groove" {
+  name = each("duties", "oils", "grooves")
+  text = example.utf8() else panic("it's text")
+  (before, some(rest)) = text.cut_text("\"{name}\": [") else panic("it has that list")
+  closing = if name == "grooves" { "\n    ]" } else { "\n  ]" }
+  (_, some(after)) = rest.cut_text(closing) else panic("the list ends")
+  message = {
+    _ = parse("{before}\"{name}\": []{after}")
+    "accepted"
+  } catch e {
+    "{e}"
+  }
+
+  expect message.contains("needs a")
+}
+
+test "a sweep tries both of its ends" {
+  expect Sweep { from: 10, to: 35, step: 10 }.clearances() == [10, 20, 30, 35]
+  expect Sweep { from: 10, to: 30, step: 10 }.clearances() == [10, 20, 30]
+  expect Sweep { from: 10, to: 10, step: 99 }.clearances() == [10]
+  expect usual_sweep(100.0) == Sweep { from: 50, to: 300, step: 10 }
+  expect usual_sweep(31.75) == Sweep { from: 20, to: 95, step: 5 }
+}
+
+test "any diameter has a usual sweep of a handy size" (diameter_mm: bearings.Millimeters) {
+  expect 3 <= usual_sweep(diameter_mm).clearances().size <= 26
+}
