@@ -1,0 +1,69 @@
+// Runs one oil and clearance through every duty, and says what's wrong with it.
+import ./bearings { Clearance, Duty }
+import ./grid { Resolution }
+import ./jobs { Job }
+import ./running { Run, Setup, Trouble }
+
+// `oil` is a position in the job's list, and there's a run for each of its duties, in order.
+pub data Candidate { oil: Size, clearance_um: Clearance, runs: List<Run> }
+
+pub fn assess(
+  job: Job,
+  oil: Size,
+  clearance_um: Clearance,
+  resolution: Resolution = grid.standard,
+) -> Candidate {
+  require oil < job.oils.size
+
+  claim result.oil == oil and result.clearance_um == clearance_um
+  claim result.runs.size == job.duties.size
+
+  runs = job.duties.map(duty => setup(job, oil, clearance_um, duty).run(resolution))
+  Candidate { oil, clearance_um, runs }
+}
+
+fn setup(job: Job, oil: Size, clearance_um: Clearance, duty: Duty) -> Setup {
+  Setup { bearing: job.bearing, supply: job.supply, oil: job.oils[oil], clearance_um, duty }
+}
+
+pub fn needed_film_um(job: Job) -> F64 {
+  job.limits.roughness_factor * (job.bearing.shaft_ra_um + job.bearing.sleeve_ra_um)
+}
+
+pub type Fault = too_thin | too_hot | troubled(Trouble)
+
+pub fn faults(job: Job, run: Run) -> List<Fault> {
+  figures = match run {
+    :steady(found) => found
+    :troubled(trouble) => return [:troubled(trouble)]
+  }
+
+  // Each test is for what's good, so that a figure that isn't a number fails it.
+  var found = List<Fault>()
+  if not (figures.film_um >= needed_film_um(job)) { found.push(:too_thin) }
+  if not (figures.temperature_c <= job.limits.max_temperature_c) { found.push(:too_hot) }
+  found
+}
+
+pub spec fn meets_limits(job: Job, run: Run) -> Bool {
+  run is :steady(figures)
+    and figures.film_um
+      >= job.limits.roughness_factor * (job.bearing.shaft_ra_um + job.bearing.sleeve_ra_um)
+    and figures.temperature_c <= job.limits.max_temperature_c
+}
+
+pub fn Candidate.is_acceptable(self, job: Job) -> Bool {
+  claim result == every run in @runs { meets_limits(job, run) }
+
+  // The harm: the shaft's bumps never reach the sleeve's, whatever factor the job asks for.
+  claim if result {
+    every run in @runs {
+      run is :steady(figures)
+        and figures.film_um > job.bearing.shaft_ra_um
+        and figures.film_um > job.bearing.sleeve_ra_um
+        and figures.film_um >= 0.999_999 * (job.bearing.shaft_ra_um + job.bearing.sleeve_ra_um)
+    }
+  }
+
+  @runs.all(run => faults(job, run).is_empty())
+}

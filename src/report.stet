@@ -1,0 +1,87 @@
+// Words the results. The film is rounded down and the temperature up, so neither flatters.
+import printf
+import unicode
+import ./candidates { Candidate, Fault }
+import ./jobs { Job }
+import ./running { Figures }
+
+table Row      | label: Str {
+  film         | "thinnest film (um)"
+  film_angle   | "  found at (deg)"
+  eccentricity | "eccentricity ratio"
+  temperature  | "oil temperature (C)"
+  viscosity    | "viscosity (cSt)"
+  friction     | "friction (W)"
+  torque       | "friction torque (N m)"
+  flow         | "oil flow (L/min)"
+  peak         | "peak pressure (kPa)"
+  lowest       | "lowest pressure (kPa)"
+}
+
+fn Row.cell(self, figures: Figures) -> Text {
+  match self {
+    :film => ((figures.film_um * 100.0).floor() / 100.0).to_fixed(2)
+    :film_angle => figures.film_deg.round().floor_mod(360.0).to_fixed(0)
+    :eccentricity => figures.eccentricity.to_fixed(3)
+    :temperature => ((figures.temperature_c * 10.0).ceil() / 10.0).to_fixed(1)
+    :viscosity => three_digits(figures.viscosity_cst)
+    :friction => three_digits(figures.friction_w)
+    :torque => three_digits(figures.torque_nm)
+    :flow => three_digits(figures.flow_l_min)
+    :peak => three_digits(figures.peak_pa / 1000.0)
+    :lowest => (figures.lowest_pa / 1000.0).to_fixed(3).without_trailing_zeros()
+  }
+}
+
+// A clock's bearing and a mill's differ by many powers of ten, so no one count of places suits
+// both.
+fn three_digits(value: F64) -> Text {
+  if value == 0.0 { return "0" }
+  value.to_fixed((2.0 - value.abs().log10().floor()).to_int_clamped(0, 12))
+}
+
+fn name_of(name: Str) -> Text { printf.replace_control_chars(name) }
+
+fn describe(fault: Fault) -> Str {
+  match fault {
+    :too_thin => "the film is too thin"
+    :too_hot => "the oil is too hot"
+    :troubled(trouble) => trouble.message
+  }
+}
+
+fn limits(job: Job) -> Text {
+  film = candidates.needed_film_um(job).to_fixed(2)
+  "Every duty needs a film of at least {film} um, and oil of at most {job.limits.max_temperature_c} C.\n"
+}
+
+// A column for each duty.
+fn figures_table(job: Job, candidate: Candidate) -> Text {
+  var rows: List<List<Text>> = [[""] + job.duties.map(duty => duty.name)]
+  for row in Row.all {
+    var cells: List<Text> = [row.label]
+    for run in candidate.runs {
+      cells.push(if run is :steady(figures) { row.cell(figures) } else { "-" })
+    }
+
+    rows.push(cells)
+  }
+
+  unicode.format_table(rows, [unicode.Align.left] + job.duties.map(_ => unicode.Align.right))
+}
+
+fn title(job: Job, candidate: Candidate) -> Text {
+  "{name_of(job.oils[candidate.oil].name)} with a clearance of {candidate.clearance_um} um"
+}
+
+pub fn verdict(job: Job, candidate: Candidate) -> Text {
+  var text = "{title(job, candidate)} is "
+  text += if candidate.is_acceptable(job) { "acceptable.\n" } else { "rejected.\n" }
+  for at, run in candidate.runs {
+    for fault in candidates.faults(job, run) {
+      text += "  In {name_of(job.duties[at].name)}, {describe(fault)}.\n"
+    }
+  }
+
+  "{text}{limits(job)}\n{figures_table(job, candidate)}"
+}

@@ -1,0 +1,25 @@
+// Jobs and runs for other modules' tests.
+import ./jobs { Job }
+import ./running { Figures, Run }
+
+pub const pump_json: [u8] = embed "../examples/pump.json"
+
+// It needs a film of 4.8 um, feeds oil at 45 C and allows 75 C.
+pub fn pump() -> Job {
+  jobs.parse(pump_json) catch _ { panic("the example reads") }
+}
+
+pub fn run_with(film_um: F64, temperature_c: F64) -> Run {
+  :steady(Figures {
+    film_um,
+    film_deg: 40.0,
+    eccentricity: 0.5,
+    temperature_c,
+    viscosity_cst: 20.0,
+    friction_w: 300.0,
+    torque_nm: 2.0,
+    flow_l_min: 1.5,
+    peak_pa: 5e6,
+    lowest_pa: 0.0,
+  })
+}
