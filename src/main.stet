@@ -5,11 +5,13 @@ import io
 import system
 import ./bearings { Clearance }
 import ./candidates
+import ./choice
 import ./jobs { Job }
 import ./report
 
 // Solves the oil film in a plain bearing. JOB is a JSON file, or - for standard input.
 type Command =
+  | choose(job: cli.FileOrDash)       // find the best oil and clearance, and the acceptable range
   | solve(job: cli.FileOrDash, Pick)  // show how one oil and clearance run in each duty
 
 data Pick {
@@ -36,6 +38,12 @@ fn check_thin_film(job: Job, clearance_um: Clearance) {
   }
 }
 
+fn choose(job: Job) -> Answer {
+  check_thin_film(job, job.sweep().to)
+  found = choice.choose(job)
+  Answer { report: report.recommendation(job, found), is_acceptable: found.best is not none }
+}
+
 fn solve(job: Job, pick: Pick) -> Answer {
   oil = job.oils.find_where(listed => listed.name == pick.oil) else {
     names = job.oils.map(listed => listed.name).join(", ")
@@ -50,6 +58,7 @@ fn solve(job: Job, pick: Pick) -> Answer {
 fn main() -> u8 {
   command = cli.read<Command>("oilfilm") catch e { return cli.report(e) }
   answer = match command {
+    :choose(file) => choose(read_job(file))
     :solve(file, pick) => solve(read_job(file), pick)
   } catch mistake {
     return io.report(2, "oilfilm: {system.unquoted_line(mistake.message)}")

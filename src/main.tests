@@ -63,3 +63,62 @@ test "a mistake in the command or the job exits with 2" with scenarios {
     expect run_command("solve - --oil a --clearance 1", input: "[").exit_code == 2
   })
 }
+
+fn pump_between(from: Int, to: Int, step: Int) -> Text {
+  pump_text().replace(
+    `"from": 60, "to": 300, "step": 10`,
+    "\"from\": {from}, \"to\": {to}, \"step\": {step}",
+  )
+}
+
+test "choose gives the best, its range, and a verdict on the rest" with scenarios {
+  set_time_limit(120s)
+  with_job(pump_between(70, 230, 80), () => {
+    answer = run_command("choose job.json")
+    lines = answer.stdout.lines()
+    expect answer.exit_code == 0
+    expect lines[..3] == [
+      "Choose VG 68 with a clearance of 230 um.",
+      "Acceptable clearances with that oil: 150 to 230 um.",
+      "Nothing looser was tried.",
+    ]
+
+    expect lines.has("thinnest film (um)          8.08      31.64")
+    expect lines.last_items(7) == [
+      "VG 32  70              the oil is too hot (full load)",
+      "VG 32  150             acceptable",
+      "VG 32  230             the film is too thin (slow roll)",
+      "VG 46  70              the oil is too hot (full load)",
+      "VG 46  150 to 230      acceptable",
+      "VG 68  70              the oil would run hotter than its table goes (full load)",
+      "VG 68  150 to 230      acceptable",
+    ]
+  })
+}
+
+test "choose offers nothing when every film is too thin" with scenarios {
+  set_time_limit(120s)
+  rough = pump_between(200, 200, 1).replace(`"sleeve_ra_um": 0.8`, `"sleeve_ra_um": 6.3`)
+  with_job(rough, () => {
+    expect run_command("choose job.json") == CommandResult {
+      exit_code: 1,
+      stdout: """
+        No listed oil is acceptable at any clearance that was tried.
+        Every duty needs a film of at least 26.80 um, and oil of at most 75 C.
+
+        oil    clearance (um)  verdict
+        VG 32  200             the film is too thin (slow roll, full load)
+        VG 46  200             the film is too thin (slow roll)
+        VG 68  200             the film is too thin (slow roll)
+
+        """,
+    }
+  })
+}
+
+test "choose refuses a sweep that's too wide for a thin film" with scenarios {
+  with_job(pump_between(100, 5000, 100), () => {
+    expect run_command("choose job.json")
+      == refusal("a clearance of 5000 um is over 2% of the diameter, too wide for a thin film")
+  })
+}

@@ -2,6 +2,7 @@
 import printf
 import unicode
 import ./candidates { Candidate, Fault }
+import ./choice { Choice }
 import ./jobs { Job }
 import ./running { Figures }
 
@@ -84,4 +85,49 @@ pub fn verdict(job: Job, candidate: Candidate) -> Text {
   }
 
   "{text}{limits(job)}\n{figures_table(job, candidate)}"
+}
+
+pub fn recommendation(job: Job, found: Choice) -> Text {
+  best = found.best
+    else return "No listed oil is acceptable at any clearance that was tried.\n{limits(job)}\n{survey_table(job, found.tried)}"
+
+  (first, last) = choice.acceptable_range(job, found.tried, best)
+  range = found.tried[first..=last]
+  var text = "Choose {title(job, found.tried[best])}.\n"
+  text += "Acceptable clearances with that oil: {span(range)} um.\n"
+  if range[0].clearance_um == job.sweep().from { text += "Nothing tighter was tried.\n" }
+  if range[range.size - 1].clearance_um == job.sweep().to { text += "Nothing looser was tried.\n" }
+  "{text}{limits(job)}\n{figures_table(job, found.tried[best])}\n{survey_table(job, found.tried)}"
+}
+
+// A row for each stretch of clearances at which an oil gets the same verdict.
+fn survey_table(job: Job, tried: [Candidate]) -> Text {
+  var rows: List<List<Text>> = [["oil", "clearance (um)", "verdict"]]
+  for stretch in tried.chunks_by(candidate => (candidate.oil, short_verdict(job, candidate))) {
+    rows.push([job.oils[stretch[0].oil].name, span(stretch), short_verdict(job, stretch[0])])
+  }
+
+  unicode.format_table(rows, [])
+}
+
+// Names each kind of fault once, with the duties that have it.
+fn short_verdict(job: Job, candidate: Candidate) -> Text {
+  if candidate.is_acceptable(job) { return "acceptable" }
+  var duties_by_fault = Map<Text, List<Text>>()
+  for at, run in candidate.runs {
+    for fault in candidates.faults(job, run) {
+      duties_by_fault.get_or_insert(describe(fault), []).push(job.duties[at].name)
+    }
+  }
+
+  duties_by_fault.map((fault, duties) => "{fault} ({duties.join(", ")})").join("; ")
+}
+
+fn span(stretch: [Candidate]) -> Text {
+  tightest = stretch[0].clearance_um
+  if stretch.size == 1 {
+    "{tightest}"
+  } else {
+    "{tightest} to {stretch[stretch.size - 1].clearance_um}"
+  }
 }

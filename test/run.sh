@@ -19,6 +19,11 @@ expect_text() {
   grep -qF -- "$2" "$1" || { echo "expected '$2' in $1, but got: $(cat "$1")"; exit 1; }
 }
 
+expect_exit 0 "$PROGRAM" choose "$example"
+expect_text out 'Choose VG 68 with a clearance of 230 um.'
+expect_text out 'Acceptable clearances with that oil: 140 to 300 um.'
+expect_text out 'VG 32  110 to 200      acceptable'
+
 expect_exit 0 "$PROGRAM" solve "$example" --oil 'VG 46' --clearance 140
 expect_text out 'is acceptable'
 
