@@ -16,10 +16,16 @@ pub fn assess(
   require oil < job.oils.size
 
   claim result.oil == oil and result.clearance_um == clearance_um
-  claim result.runs.size == job.duties.size
+  claim result.is_run_in_every_duty(job, resolution)
 
   runs = job.duties.map(duty => setup(job, oil, clearance_um, duty).run(resolution))
   Candidate { oil, clearance_um, runs }
+}
+
+pub spec fn Candidate.is_run_in_every_duty(self, job: Job, resolution: Resolution) -> Bool {
+  @oil < job.oils.size and @runs.size == job.duties.size and every at, duty in job.duties {
+    identical(@runs[at], setup(job, @oil, @clearance_um, duty).run(resolution))
+  }
 }
 
 fn setup(job: Job, oil: Size, clearance_um: Clearance, duty: Duty) -> Setup {
@@ -55,7 +61,7 @@ pub spec fn meets_limits(job: Job, run: Run) -> Bool {
 pub fn Candidate.is_acceptable(self, job: Job) -> Bool {
   claim result == every run in @runs { meets_limits(job, run) }
 
-  // The harm: the shaft's bumps never reach the sleeve's, whatever factor the job asks for.
+  // Whatever factor the job asks for, the film clears both surfaces. The millionth is for rounding.
   claim if result {
     every run in @runs {
       run is :steady(figures)

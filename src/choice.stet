@@ -9,9 +9,7 @@ pub data Choice { tried: List<Candidate>, best: Size? }
 
 pub fn choose(job: Job, resolution: Resolution = grid.standard) -> Choice {
   // Only listed oils are offered, and each was run in all of the duties.
-  claim every candidate in result.tried {
-    candidate.oil < job.oils.size and candidate.runs.size == job.duties.size
-  }
+  claim every candidate in result.tried { candidate.is_run_in_every_duty(job, resolution) }
 
   claim if result.best is some(best) {
     best < result.tried.size and every run in result.tried[best].runs { meets_limits(job, run) }

@@ -20,6 +20,10 @@ pub type Film {
   states: List<State>,
 }
 
+pub spec fn Film.is_never_below(self, floor: F64) -> Bool {
+  every pressure in @pressures { pressure >= floor }
+}
+
 // The search for where the film breaks didn't come to rest.
 pub data Unsettled {}
 

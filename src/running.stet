@@ -45,8 +45,9 @@ pub type Run = steady(Figures) | troubled(Trouble)
 pub fn Setup.run(self, resolution: Resolution = grid.standard) -> Run {
   claim if result is :steady(figures) {
     @oil.coldest_c() <= figures.temperature_c <= @oil.hottest_c()
-      and figures.lowest_pa >= @supply.cavitation_kpa * 1000.0
   }
+
+  claim if result is :steady(figures) { figures.lowest_pa >= @supply.cavitation_kpa * 1000.0 }
 
   if @supply.temperature_c > @oil.hottest_c() { return :troubled(:above_table) }
   usual_c = @supply.temperature_c + 15.0
@@ -78,13 +79,22 @@ data Trial {
   flow_m3_s: F64,
 }
 
+spec fn Setup.allows(self, trial: Trial) -> Bool {
+  @oil.coldest_c() <= trial.temperature_c <= @oil.hottest_c()
+    and trial.rest.film.is_never_below(@supply.cavitation_kpa * 1000.0)
+}
+
 // The search stays inside the oil's table, so a balance beyond it is never estimated.
 fn Setup.balance_heat(self, resolution: Resolution, guess_c: F64) -> (roots.Outcome, Trial) {
+  claim if succeeds { @allows(result.1) }
+
   low = max(@oil.coldest_c(), @supply.temperature_c)
   temperatures = Search { low, high: @oil.hottest_c(), tolerance: 1e-3 }
   slope = 0.02 + 1.0 / (guess_c - @supply.temperature_c + 1.0)
   var latest: Trial? = none
   outcome = temperatures.run(guess_c, slope, temperature_c => {
+    invariant if latest is some(last) { @allows(last) }
+
     trial = @try_at(temperature_c, resolution)
     spare = @spare_cooling(trial)
     latest = trial
@@ -104,6 +114,8 @@ fn Setup.spare_cooling(self, trial: Trial) -> F64 {
 }
 
 fn Setup.try_at(self, temperature_c: F64, resolution: Resolution) -> Trial {
+  claim if succeeds { @allows(result) }
+
   viscosity_cst = @oil.cst_at(temperature_c) else panic("the search stays inside the table")
   pascal_seconds = viscosity_cst * 1e-6 * @oil.density_kg_m3
   radius = @bearing.radius_m()
@@ -122,6 +134,9 @@ fn Setup.try_at(self, temperature_c: F64, resolution: Resolution) -> Trial {
 }
 
 fn Setup.figures(self, trial: Trial) -> Figures {
+  claim identical(result.temperature_c, trial.temperature_c)
+  claim any pressure in trial.rest.film.pressures { identical(pressure, result.lowest_pa) }
+
   position = trial.rest.film.position
   pressures = trial.rest.film.pressures
   Figures {

@@ -37,6 +37,7 @@ pub fn carries(oil: Film, load: Force, given: Pressures) -> Bool {
 // The load is in pascals * radius^2.
 pub fn find_rest(sleeve: Sleeve, load: Force, given: Pressures, resolution: Resolution) -> Rest {
   claim if succeeds and result.outcome is :floats { carries(result.film, load, given) }
+  claim if succeeds { result.film.is_never_below(given.cavitation) }
 
   centered = film.solve(sleeve, Position { eccentricity: 0.0, angle: 0.0 }, given, resolution)
   burden = centered.force().plus(load)
@@ -72,6 +73,7 @@ type Probe {
   burden: Force,
   latest: Film,
 }
+  claim @latest.is_never_below(@given.cavitation)
 
 // Solves the film there, and returns the net force on the shaft, with x along the burden.
 fn Probe.leftover_at(edit self, point: Point) -> Force {
