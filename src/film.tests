@@ -1,3 +1,4 @@
+import arrays
 import math { pi, tau }
 import ./grid { Groove }
 
@@ -151,4 +152,61 @@ test "a film that's given no oil settles, and has no pressure" {
   )
 
   expect film.force().size() < 1e-4 and film.end_flow.abs() < 1e-9
+}
+
+// A slow, plain solver that shares nothing with the real one. It has even cells, and relaxes them
+// one at a time. The groove fills the first 4 of 40 sectors and the inner 4 of 8 rings, and the gap
+// is thinnest at 4 radians. Returns the force's two parts and the flow from the ends.
+fn plain_film(eccentricity: F64, supply: F64, cavitation: F64) -> (F64, F64, F64) {
+  dx = tau / 40.0
+  dz = 0.1
+  var pressure = List.filled(40, [supply; 8]), fill = List.filled(40, [1.0; 8])
+  var x = 0.0, y = 0.0, flow = 0.0
+  for _ in 0..1500 {
+    (x, y, flow) = (0.0, 0.0, 0.0)
+    for i in 0..40 {
+      [entry, middle, exit] = arrays.map([0.0, 0.5, 1.0], part => {
+        1.0 - eccentricity * ((F64(i) + part) * dx - 4.0).cos()
+      })
+
+      sideways = middle.powi(3) * dx / dz
+      for j in 0..8 {
+        if i >= 4 or j >= 4 {
+          var total = 0.0, inflow = entry * dz * fill[(i + 39) % 40][j]
+          for (k, l, plain) in [
+            ((i + 39) % 40, j, entry.powi(3) * dz / dx),
+            ((i + 1) % 40, j, exit.powi(3) * dz / dx),
+            (i, j - 1, sideways),
+            (i, j + 1, sideways),
+          ] {
+            if l < 0 { continue }
+            conductance = if l == 8 or (k < 4 and l < 4) { 2.0 * plain } else { plain }
+            total += conductance
+            if l < 8 { inflow += conductance * pressure[k][l] }
+          }
+
+          pressure[i][j] = max((inflow - exit * dz) / total, cavitation)
+          fill[i][j] = (inflow - total * pressure[i][j]) / (exit * dz)
+        }
+
+        x -= 2.0 * pressure[i][j] * ((F64(i) + 0.5) * dx).cos() * dx * dz
+        y -= 2.0 * pressure[i][j] * ((F64(i) + 0.5) * dx).sin() * dx * dz
+      }
+
+      flow += 4.0 * sideways * pressure[i][7]
+    }
+  }
+
+  (x, y, flow)
+}
+
+test "a fed film that breaks below the air's pressure agrees with a plain solver" {
+  eccentricity = each(0.3, 0.7)
+  given = Pressures { unit: 1.0, supply: each(0.02, 0.2), cavitation: each(0.0, -0.03) }
+  groove = Groove { angle: pi / 10.0, half_arc: pi / 10.0, half_length: 0.4 }
+  sleeve = Sleeve { half_length: 0.8, grooves: [groove] }
+  film = solve(sleeve, Position { eccentricity, angle: 4.0 }, given, grid.standard)
+  (x, y, flow) = plain_film(eccentricity, given.supply, given.cavitation)
+  expect film.force().minus(Force { x, y }).size() < 0.04 * x.hypot(y)
+  expect film.end_flow.is_near(flow, 0.04 * flow)
 }
