@@ -105,12 +105,13 @@ fn Setup.balance_heat(self, resolution: Resolution, guess_c: F64) -> (roots.Outc
 }
 
 // The heat that the oil carries off, less what friction makes. It's a share of the friction's heat
-// and one more degree's worth, so that a bearing which barely warms can settle too.
+// and one more degree's worth, so that a bearing which barely warms can settle too. Oil that
+// flows backward, from the ends to a groove, never makes a balance.
 fn Setup.spare_cooling(self, trial: Trial) -> F64 {
   watts_per_degree = trial.flow_m3_s * @oil.density_kg_m3 * @oil.specific_heat_j_kg_k
   carried_w = watts_per_degree * (trial.temperature_c - @supply.temperature_c)
   friction_w = trial.torque_nm * @radians_per_s()
-  (carried_w - friction_w) / (friction_w.abs() + watts_per_degree.abs())
+  (carried_w - friction_w) / (friction_w.abs() + max(watts_per_degree, 0.0))
 }
 
 fn Setup.try_at(self, temperature_c: F64, resolution: Resolution) -> Trial {

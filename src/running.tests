@@ -102,3 +102,38 @@ test "a crushing load and a racing shaft have no figures" {
   racing.duty.speed_rpm = 15_000.0
   expect racing.run(rough) == :troubled(:turbulent)
 }
+
+test "any job that can be read has sound figures or a reason, however odd its numbers" (
+  diameter_mm: bearings.Millimeters,
+  length_mm: bearings.Millimeters,
+  groove: Groove,
+  supply: Supply,
+  cst: oils.Centistokes,
+  clearance_um: Clearance,
+  duty: Duty,
+) {
+  if length_mm == groove.length_mm { return }
+  bearing = Bearing {
+    ..pump().bearing,
+    diameter_mm,
+    length_mm: max(length_mm, groove.length_mm),
+    grooves: [Groove { ..groove, length_mm: min(length_mm, groove.length_mm) }],
+  }
+
+  oil = oil_between((-100.0, cst), (1000.0, 0.5))
+  :steady(figures) = Setup { bearing, supply, oil, clearance_um, duty }.run(rough) else return
+  expect 0.0 < figures.film_um <= F64(clearance_um) / 2.0 * (1.0 + 1e-12)
+  expect figures.temperature_c >= supply.temperature_c
+  expect figures.flow_l_min > 0.0 and figures.friction_w.is_finite() and figures.peak_pa.is_finite()
+}
+
+// With no supply pressure and suction in the film, a groove under the load drains the bearing.
+test "a groove that takes more oil than it gives never counts as cooling" {
+  var setup = pump()
+  setup.bearing.grooves[0].center_deg = 0.0
+  setup.supply.pressure_kpa = 0.0
+  setup.oil = oil_between((20.0, 133.0), each((45.0, 37.0), (100.0, 6.8)))
+  setup.duty = Duty { name: "creep", load_n: 0.01, speed_rpm: 0.001 }
+  expect setup.try_at(45.0, rough).flow_m3_s < 0.0
+  expect setup.run(rough) is :troubled(_)
+}
