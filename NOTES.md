@@ -8,6 +8,8 @@ SPEC.md is a brief, so these were decided here. The owner may want them otherwis
   room to spare against whichever of the two is nearer.
 - **Where does the heat go?** All of it leaves in the oil, and none through the housing. That errs
   on the hot side, most of all for a slow bearing with little flow.
+- **Is there always an oil feed?** A bearing needs at least one groove or hole. One that only dips
+  in a bath, or is oiled by a ring, can be approximated by a groove at no pressure.
 
 ## Rules that must always hold
 1. The film's pressure is never below the cavitation pressure that I stated.
@@ -18,3 +20,21 @@ SPEC.md is a brief, so these were decided here. The owner may want them otherwis
    load, the oil carries off the heat, and as much oil leaves as is fed.
 6. Every clearance that was tried inside an acceptable range is acceptable, and if anything that was
    tried is acceptable, I'm told.
+
+## Other rules
+- Room to spare is judged in the worst duty, by the film needed over the film found, and by the
+  temperature rise over the rise allowed. A tie goes to the oil listed first, then the tighter fit.
+- Nothing is said of the clearances between those that were tried. Both ends of a sweep are tried.
+- A duty is also rejected if its oil would settle outside the table, if its film would be turbulent
+  (a Taylor number over 41.3), or if no steady balance is found. Oil may be fed colder than its table.
+- A film under a thousandth of the radial clearance counts as unable to carry the load.
+- Where several places would carry the load, the shaft takes the first that it reaches as it lifts
+  off the wall.
+- The thinnest film is measured to the bore, even where it falls on a groove.
+- Viscosity between rows follows the ASTM D341 chart. Density and specific heat don't change with heat.
+- A broken film drags as a whole one would, and a groove doesn't drag.
+- A film below the air's pressure draws oil back in at the ends. The flow that's reported, and that
+  cools, is what leaves less what's drawn back.
+- The film is shown rounded down, and the temperature rounded up.
+- A job is refused for an unknown field, two oils of one name, a shaft at rest, a groove as long as
+  the bearing, a clearance over 2% of the diameter, or a number far outside any real machine's range.
