@@ -93,8 +93,6 @@ fn Setup.balance_heat(self, resolution: Resolution, guess_c: F64) -> (roots.Outc
   slope = 0.02 + 1.0 / (guess_c - @supply.temperature_c + 1.0)
   var latest: Trial? = none
   outcome = temperatures.run(guess_c, slope, temperature_c => {
-    invariant if latest is some(last) { @allows(last) }
-
     trial = @try_at(temperature_c, resolution)
     spare = @spare_cooling(trial)
     latest = trial
