@@ -1,4 +1,3 @@
-import arrays
 import math { pi, tau }
 import ./grid { Groove }
 
@@ -165,10 +164,9 @@ fn plain_film(eccentricity: F64, supply: F64, cavitation: F64) -> (F64, F64, F64
   for _ in 0..1500 {
     (x, y, flow) = (0.0, 0.0, 0.0)
     for i in 0..40 {
-      [entry, middle, exit] = arrays.map([0.0, 0.5, 1.0], part => {
-        1.0 - eccentricity * ((F64(i) + part) * dx - 4.0).cos()
-      })
-
+      entry = 1.0 - eccentricity * (F64(i) * dx - 4.0).cos()
+      middle = 1.0 - eccentricity * ((F64(i) + 0.5) * dx - 4.0).cos()
+      exit = 1.0 - eccentricity * ((F64(i) + 1.0) * dx - 4.0).cos()
       sideways = middle.powi(3) * dx / dz
       for j in 0..8 {
         if i >= 4 or j >= 4 {
