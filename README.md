@@ -68,5 +68,5 @@ Only tested:
 - That the figures are right. Load, friction and flow are within 3% of Raimondi and Boyd's handbook
   table, and force and flow within 4% of a separate plain solver. As much oil leaves as is fed. The
   flow from a small hole comes out a few percent low, and more with the shaft almost touching.
-- Viscosity between a table's rows, that the whole sweep is tried, that the choice is the one with
+- Viscosity between a table's rows, that the whole sweep is tried in order, that the choice is the one with
   the most room to spare, reading the job, and the report's wording.
