@@ -35,6 +35,7 @@ SPEC.md is a brief, so these were decided here. The owner may want them otherwis
 - A broken film drags as a whole one would, and a groove doesn't drag.
 - A film below the air's pressure draws oil back in at the ends. The flow that's reported, and that
   cools, is what leaves less what's drawn back.
-- The film is shown rounded down, and the temperature rounded up.
+- The film is shown rounded down, and the temperature rounded up. If rounding would take one of
+  them, or the lowest pressure, past a limit that it meets, the limit is shown in its place.
 - A job is refused for an unknown field, two oils of one name, a shaft at rest, a groove as long as
   the bearing, a clearance over 2% of the diameter, or a number far outside any real machine's range.

@@ -122,3 +122,11 @@ test "choose refuses a sweep that's too wide for a thin film" with scenarios {
       == refusal("a clearance of 5000 um is over 2% of the diameter, too wide for a thin film")
   })
 }
+
+test "the lowest pressure isn't shown below a cavitation pressure that has many places"
+    with scenarios {
+  with_job(pump_text().replace(`"cavitation_kpa": 0`, `"cavitation_kpa": -13.7896`), () => {
+    expect run_command("solve job.json --oil 'VG 46' --clearance 140").stdout
+      .ends_with("lowest pressure (kPa)   -13.7896   -13.7896\n")
+  })
+}

@@ -1,9 +1,10 @@
-// Words the results. The film is rounded down and the temperature up, so neither flatters.
+// Words the results.
 import printf
 import unicode
 import ./candidates { Candidate, Fault }
 import ./choice { Choice }
 import ./jobs { Job }
+import ./rounding { written }
 import ./running { Figures }
 
 table Row      | label: Str {
@@ -19,18 +20,20 @@ table Row      | label: Str {
   lowest       | "lowest pressure (kPa)"
 }
 
-fn Row.cell(self, figures: Figures) -> Text {
+fn Row.cell(self, job: Job, figures: Figures) -> Text {
   match self {
-    :film => ((figures.film_um * 100.0).floor() / 100.0).to_fixed(2)
+    :film => written(rounding.film_um(figures.film_um, least_film_um(job)), 2)
     :film_angle => figures.film_deg.round().floor_mod(360.0).to_fixed(0)
     :eccentricity => figures.eccentricity.to_fixed(3)
-    :temperature => ((figures.temperature_c * 10.0).ceil() / 10.0).to_fixed(1)
+    :temperature => {
+      written(rounding.temperature_c(figures.temperature_c, job.limits.max_temperature_c), 1)
+    }
     :viscosity => three_digits(figures.viscosity_cst)
     :friction => three_digits(figures.friction_w)
     :torque => three_digits(figures.torque_nm)
     :flow => three_digits(figures.flow_l_min)
     :peak => three_digits(figures.peak_pa / 1000.0)
-    :lowest => (figures.lowest_pa / 1000.0).to_fixed(3).without_trailing_zeros()
+    :lowest => written(rounding.lowest_kpa(figures.lowest_pa, job.supply.cavitation_kpa), 0)
   }
 }
 
@@ -51,8 +54,11 @@ fn describe(fault: Fault) -> Str {
   }
 }
 
+// Nine places leave out only the noise of the arithmetic, as in 4.800000000000001.
+fn least_film_um(job: Job) -> F64 { candidates.needed_film_um(job).round_to(9) }
+
 fn limits(job: Job) -> Text {
-  film = candidates.needed_film_um(job).to_fixed(2)
+  film = written(least_film_um(job), 2)
   "Every duty needs a film of at least {film} um, and oil of at most {job.limits.max_temperature_c} C.\n"
 }
 
@@ -62,7 +68,7 @@ fn figures_table(job: Job, candidate: Candidate) -> Text {
   for row in Row.all {
     var cells: List<Text> = [row.label]
     for run in candidate.runs {
-      cells.push(if run is :steady(figures) { row.cell(figures) } else { "-" })
+      cells.push(if run is :steady(figures) { row.cell(job, figures) } else { "-" })
     }
 
     rows.push(cells)
