@@ -24,7 +24,15 @@ pub fn assess(
 
 pub spec fn Candidate.is_run_in_every_duty(self, job: Job, resolution: Resolution) -> Bool {
   @oil < job.oils.size and @runs.size == job.duties.size and every at, duty in job.duties {
-    identical(@runs[at], setup(job, @oil, @clearance_um, duty).run(resolution))
+    asked = Setup {
+      bearing: job.bearing,
+      supply: job.supply,
+      oil: job.oils[@oil],
+      clearance_um: @clearance_um,
+      duty,
+    }
+
+    identical(@runs[at], asked.run(resolution))
   }
 }
 

@@ -37,10 +37,23 @@ pub fn Job.is_thin_film(self, clearance_um: Clearance) -> Bool {
   F64(clearance_um) <= 20.0 * @bearing.diameter_mm
 }
 
-pub fn Job.sweep(self) -> Sweep { @clearances_um else usual_sweep(@bearing.diameter_mm) }
+pub fn Job.sweep(self) -> Sweep {
+  claim if @clearances_um is some(stated) { result == stated }
+
+  @clearances_um else usual_sweep(@bearing.diameter_mm)
+}
+
+pub spec fn Sweep.includes(self, clearance_um: Int) -> Bool {
+  clearance_um == @to or (@from <= clearance_um < @to and (clearance_um - @from) % @step == 0)
+}
 
 // Both ends are tried, even if the last step is a short one.
 pub fn Sweep.clearances(self) -> List<Clearance> {
+  claim every clearance_um: Clearance { result.has(clearance_um) == @includes(clearance_um) }
+  claim every i in 0..result.size {
+    every j in i + 1..result.size { result[i] < result[j] }
+  }
+
   var clearances = List<Clearance>()
   for clearance in @from..@to by @step { clearances.push(clearance) }
   clearances.push(@to)

@@ -60,6 +60,11 @@ test "a sweep tries both of its ends" {
   expect usual_sweep(31.75) == Sweep { from: 20, to: 95, step: 5 }
 }
 
+test "a job that gives no clearances gets the usual sweep for its diameter" {
+  job = parse(example.replace(`"clearances_um": { "from": 60, "to": 300, "step": 10 },`, ""))
+  expect job.sweep() == Sweep { from: 50, to: 300, step: 10 }
+}
+
 test "any diameter has a usual sweep of a handy size" (diameter_mm: bearings.Millimeters) {
   expect 3 <= usual_sweep(diameter_mm).clearances().size <= 26
 }
