@@ -1,7 +1,7 @@
 // Words the results.
 import printf
 import unicode
-import ./candidates { Candidate, Fault }
+import ./candidates { Candidate, Fault, meets_limits }
 import ./choice { Choice }
 import ./jobs { Job }
 import ./rounding { written }
@@ -82,6 +82,14 @@ fn title(job: Job, candidate: Candidate) -> Text {
 }
 
 pub fn verdict(job: Job, candidate: Candidate) -> Text {
+  spec oil = name_of(job.oils[candidate.oil].name)
+  spec named = "{oil} with a clearance of {candidate.clearance_um} um"
+  claim if every run in candidate.runs { meets_limits(job, run) } {
+    result.starts_with("{named} is acceptable.\n")
+  } else {
+    result.starts_with("{named} is rejected.\n")
+  }
+
   var text = "{title(job, candidate)} is "
   text += if candidate.is_acceptable(job) { "acceptable.\n" } else { "rejected.\n" }
   for at, run in candidate.runs {
@@ -94,6 +102,20 @@ pub fn verdict(job: Job, candidate: Candidate) -> Text {
 }
 
 pub fn recommendation(job: Job, found: Choice) -> Text {
+  claim if found.best is some(best) {
+    chosen = found.tried[best]
+    oil = name_of(job.oils[chosen.oil].name)
+    (first, last) = choice.acceptable_range(job, found.tried, best)
+    tightest = found.tried[first].clearance_um
+    loosest = found.tried[last].clearance_um
+    range = if first == last { "{tightest}" } else { "{tightest} to {loosest}" }
+    result.starts_with(
+      "Choose {oil} with a clearance of {chosen.clearance_um} um.\nAcceptable clearances with that oil: {range} um.\n"
+    )
+  } else {
+    result.starts_with("No listed oil is acceptable")
+  }
+
   best = found.best
     else return "No listed oil is acceptable at any clearance that was tried.\n{limits(job)}\n{survey_table(job, found.tried)}"
 
@@ -109,15 +131,31 @@ pub fn recommendation(job: Job, found: Choice) -> Text {
 // A row for each stretch of clearances at which an oil gets the same verdict.
 fn survey_table(job: Job, tried: [Candidate]) -> Text {
   var rows: List<List<Text>> = [["oil", "clearance (um)", "verdict"]]
-  for stretch in tried.chunks_by(candidate => (candidate.oil, short_verdict(job, candidate))) {
+  for stretch in stretches(job, tried) {
     rows.push([job.oils[stretch[0].oil].name, span(stretch), short_verdict(job, stretch[0])])
   }
 
   unicode.format_table(rows, [])
 }
 
+fn stretches(job: Job, tried: [Candidate]) -> List<[Candidate]> {
+  require every candidate in tried { candidate.runs.size == job.duties.size }
+
+  claim identical(result.flat_map(stretch => stretch), tried)
+  claim every stretch in result {
+    every candidate in stretch {
+      candidate.oil == stretch[0].oil
+        and short_verdict(job, candidate) == short_verdict(job, stretch[0])
+    }
+  }
+
+  tried.chunks_by(candidate => (candidate.oil, short_verdict(job, candidate)))
+}
+
 // Names each kind of fault once, with the duties that have it.
 fn short_verdict(job: Job, candidate: Candidate) -> Text {
+  claim (result == "acceptable") == every run in candidate.runs { meets_limits(job, run) }
+
   if candidate.is_acceptable(job) { return "acceptable" }
   var duties_by_fault = Map<Text, List<Text>>()
   for at, run in candidate.runs {
