@@ -4,7 +4,7 @@ import cli
 import io
 import system
 import ./bearings { Clearance }
-import ./candidates
+import ./candidates { meets_limits }
 import ./choice
 import ./jobs { Job }
 import ./report
@@ -39,12 +39,34 @@ fn check_thin_film(job: Job, clearance_um: Clearance) {
 }
 
 fn choose(job: Job) -> Answer {
+  claim succeeds == (F64(job.sweep().to) <= 20.0 * job.bearing.diameter_mm)
+  claim if succeeds {
+    found = choice.choose(job)
+    result.report == report.recommendation(job, found)
+      and result.is_acceptable == found.tried.any(candidate => candidate.is_acceptable(job))
+  }
+
+  claim if succeeds { result.is_acceptable == result.report.starts_with("Choose ") }
+
   check_thin_film(job, job.sweep().to)
   found = choice.choose(job)
   Answer { report: report.recommendation(job, found), is_acceptable: found.best is not none }
 }
 
 fn solve(job: Job, pick: Pick) -> Answer {
+  claim succeeds
+    == (job.oils.any(listed => listed.name == pick.oil)
+      and F64(pick.clearance) <= 20.0 * job.bearing.diameter_mm)
+
+  claim if succeeds {
+    any oil, listed in job.oils {
+      candidate = candidates.assess(job, oil, pick.clearance)
+      listed.name == pick.oil
+        and result.report == report.verdict(job, candidate)
+        and result.is_acceptable == every run in candidate.runs { meets_limits(job, run) }
+    }
+  }
+
   oil = job.oils.find_where(listed => listed.name == pick.oil) else {
     names = job.oils.map(listed => listed.name).join(", ")
     fail Mistake { message: "the job has no oil named {pick.oil}. It has {names}" }
@@ -55,7 +77,28 @@ fn solve(job: Job, pick: Pick) -> Answer {
   Answer { report: report.verdict(job, candidate), is_acceptable: candidate.is_acceptable(job) }
 }
 
+// Either the report is all that was printed and the code agrees with it, or the code is 3.
+spec fn Answer.is_told_by(self, printed: [u8]?, code: u8) -> Bool {
+  code == 3 or (printed == @report.bytes and code == if @is_acceptable { 0 } else { 1 })
+}
+
 fn main() -> u8 {
+  claim every choose(_) returned answer { answer.is_told_by(io.printed(), result) }
+  claim every solve(_, _) returned answer { answer.is_told_by(io.printed(), result) }
+  claim result != 3 or read_job never called or io.with_stdout failed _
+
+  // Nothing is printed without an answer, and a mistake never exits as an answer does.
+  claim before io.with_stdout(_) { choose returned _ or solve returned _ }
+  claim result == 2 or read_job never called or choose returned _ or solve returned _
+
+  claim before choose(job) {
+    any read_job(_) returned asked { identical(job, asked) }
+  }
+
+  claim before solve(job, _) {
+    any read_job(_) returned asked { identical(job, asked) }
+  }
+
   command = cli.read<Command>("oilfilm") catch e { return cli.report(e) }
   answer = match command {
     :choose(file) => choose(read_job(file))

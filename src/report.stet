@@ -102,6 +102,7 @@ pub fn verdict(job: Job, candidate: Candidate) -> Text {
 }
 
 pub fn recommendation(job: Job, found: Choice) -> Text {
+  claim result.starts_with("Choose ") == (found.best is not none)
   claim if found.best is some(best) {
     chosen = found.tried[best]
     oil = name_of(job.oils[chosen.oil].name)

@@ -35,3 +35,9 @@ expect_text err 'no such file or folder'
 
 expect_exit 0 "$PROGRAM" --help
 expect_text out usage
+
+# A report that's lost mustn't pass for an acceptable answer.
+if [ -w /dev/full ]; then
+  expect_exit 3 sh -c '"$0" solve "$1" --oil "VG 46" --clearance 140 > /dev/full' "$PROGRAM" "$example"
+  expect_text err 'the report is incomplete'
+fi
