@@ -37,6 +37,7 @@ pub fn carries(oil: Film, load: Force, given: Pressures) -> Bool {
 // The load is in pascals * radius^2.
 pub fn find_rest(sleeve: Sleeve, load: Force, given: Pressures, resolution: Resolution) -> Rest {
   claim if succeeds and result.outcome is :floats { carries(result.film, load, given) }
+  claim if succeeds and result.outcome is :floats { result.film.position.eccentricity <= 0.999 }
   claim if succeeds { result.film.is_never_below(given.cavitation) }
 
   centered = film.solve(sleeve, Position { eccentricity: 0.0, angle: 0.0 }, given, resolution)
@@ -46,7 +47,11 @@ pub fn find_rest(sleeve: Sleeve, load: Force, given: Pressures, resolution: Reso
   if probe.leftover_at(wall).x > 0.0 { return Rest { film: probe.latest, outcome: :collapses } }
   for stride in strides {
     probe.lift_off(wall, stride)
-    if carries(probe.latest, load, given) { return Rest { film: probe.latest, outcome: :floats } }
+    if not carries(probe.latest, load, given) { continue }
+
+    // The path may bend outward before it leaves the wall.
+    is_clear = probe.latest.position.eccentricity <= wall_eccentricity
+    return Rest { film: probe.latest, outcome: if is_clear { :floats } else { :collapses } }
   }
 
   Rest { film: probe.latest, outcome: :unbalanced }

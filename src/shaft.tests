@@ -67,3 +67,11 @@ test "a slow, light shaft between strong grooves is pushed off center, and still
     find_rest(grooved_at([1.75, 1.75 + pi]), Force.toward(0.0, each(0.01, 1.0, 8.0)), given, coarse)
   expect rest.outcome == :floats
 }
+
+test "a film under a thousandth of the gap never counts as floating" {
+  sleeve = grooved_at([each(pi, -pi / 2.0, 1.5)])
+  eccentricity = each(0.998_95, 0.999_000_1, 0.999_001, 0.999_01)
+  force = film.solve(sleeve, Position { eccentricity, angle: 0.7 }, fed, coarse).force()
+  rest = find_rest(sleeve, Force { x: -force.x, y: -force.y }, fed, coarse)
+  expect rest.outcome == if eccentricity < 0.999 { Outcome.floats } else { Outcome.collapses }
+}
