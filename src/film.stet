@@ -13,15 +13,19 @@ pub data Pressures { unit: F64, supply: F64, cavitation: F64 }
 pub type Film {
   pub readonly grid: Grid,
   pub readonly position: Position,
+  pub readonly given: Pressures,
   pub readonly pressures: List<F64>,  // for each cell, in pascals
   pub readonly supply_flow: F64,
   pub readonly end_flow: F64,
-  unit: F64,
   states: List<State>,
 }
 
 pub spec fn Film.is_never_below(self, floor: F64) -> Bool {
   every pressure in @pressures { pressure >= floor }
+}
+
+pub spec fn Film.is_for(self, sleeve: Sleeve, given: Pressures, resolution: Resolution) -> Bool {
+  identical(@grid, Grid(sleeve, @position, resolution)) and identical(@given, given)
 }
 
 // The search for where the film breaks didn't come to rest.
@@ -53,6 +57,10 @@ pub fn solve(
     every pressure in result.pressures { pressure >= given.cavitation }
   }
 
+  claim if succeeds {
+    identical(result.position, position) and result.is_for(sleeve, given, resolution)
+  }
+
   cells = Grid(sleeve, position, resolution)
   links = link_cells(cells, position)
   levels = Levels {
@@ -64,7 +72,7 @@ pub fn solve(
   unknowns = settle_states(cells, position, links, levels, edit states)
   (supply_flow, end_flow) = flows(links, levels, states, unknowns)
   pressures = List.filled_by(states.size, cell => pascals(states[cell], unknowns[cell], given))
-  Film { grid: cells, position, pressures, supply_flow, end_flow, unit: given.unit, states }
+  Film { grid: cells, position, given, pressures, supply_flow, end_flow, states }
 }
 
 // x is toward the angle 0, and y a quarter turn on.
@@ -108,7 +116,7 @@ pub fn Film.torque(self) -> F64 {
 
   force = @force()
   forward = force.y * @position.angle.cos() - force.x * @position.angle.sin()
-  @unit * shear / 6.0 + @position.eccentricity * forward / 2.0
+  @given.unit * shear / 6.0 + @position.eccentricity * forward / 2.0
 }
 
 // A whole cell that has settled is below 0 by no more than rounding.

@@ -30,15 +30,23 @@ fn slack(load: Force, given: Pressures) -> F64 {
   1e-3 * load.size() + 1e-4 * given.supply + 1e-8 * given.unit
 }
 
-pub fn carries(oil: Film, load: Force, given: Pressures) -> Bool {
+fn carries(oil: Film, load: Force, given: Pressures) -> Bool {
   oil.force().plus(load).size() <= slack(load, given)
+}
+
+// This repeats the tolerance on purpose, so that a looser `slack` fails the proof.
+pub spec fn is_in_balance(oil: Film, load: Force) -> Bool {
+  push = oil.force()
+  (push.x + load.x).hypot(push.y + load.y)
+    <= 1e-3 * load.x.hypot(load.y) + 1e-4 * oil.given.supply + 1e-8 * oil.given.unit
 }
 
 // The load is in pascals * radius^2.
 pub fn find_rest(sleeve: Sleeve, load: Force, given: Pressures, resolution: Resolution) -> Rest {
-  claim if succeeds and result.outcome is :floats { carries(result.film, load, given) }
+  claim if succeeds and result.outcome is :floats { is_in_balance(result.film, load) }
   claim if succeeds and result.outcome is :floats { result.film.position.eccentricity <= 0.999 }
   claim if succeeds { result.film.is_never_below(given.cavitation) }
+  claim if succeeds { result.film.is_for(sleeve, given, resolution) }
 
   centered = film.solve(sleeve, Position { eccentricity: 0.0, angle: 0.0 }, given, resolution)
   burden = centered.force().plus(load)
@@ -79,6 +87,7 @@ type Probe {
   latest: Film,
 }
   claim @latest.is_never_below(@given.cavitation)
+  claim @latest.is_for(@sleeve, @given, @resolution)
 
 // Solves the film there, and returns the net force on the shaft, with x along the burden.
 fn Probe.leftover_at(edit self, point: Point) -> Force {
