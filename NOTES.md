@@ -27,6 +27,8 @@ SPEC.md is a brief, so these were decided here. The owner may want them otherwis
 - Nothing is said of the clearances between those that were tried. Both ends of a sweep are tried.
 - A duty is also rejected if its oil would settle outside the table, if its film would be turbulent
   (a Taylor number over 41.3), or if no steady balance is found. Oil may be fed colder than its table.
+- Figures are only shown if oil leaves, and what leaves is within 0.1% of what's fed. Otherwise no
+  steady balance was found.
 - A film under a thousandth of the radial clearance counts as unable to carry the load.
 - Where several places would carry the load, the shaft takes the first that it reaches as it lifts
   off the wall.

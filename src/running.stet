@@ -4,7 +4,7 @@
 // The whole film has one temperature, which is that of the oil that leaves.
 import math { tau }
 import ./bearings { Bearing, Clearance, Duty, Supply }
-import ./film { Force, Pressures }
+import ./film { Film, Force, Pressures }
 import ./grid { Resolution }
 import ./oils { Oil }
 import ./roots { Search }
@@ -58,7 +58,13 @@ pub fn Setup.run(self, resolution: Resolution = grid.standard) -> Run {
 
   if trouble(outcome, trial.rest.outcome) is some(reason) { return :troubled(reason) }
   if @is_turbulent(trial.viscosity_cst) { return :troubled(:turbulent) }
+  if not keeps_its_oil(trial.rest.film) { return :troubled(:unsettled) }
   :steady(@figures(trial))
+}
+
+// Rounding can swamp a flow that's tiny beside what the suction moves about.
+fn keeps_its_oil(oil: Film) -> Bool {
+  oil.end_flow > 0.0 and (oil.supply_flow - oil.end_flow).abs() <= 1e-3 * oil.end_flow
 }
 
 // A film that collapses at the table's cold end might still hold in colder oil.

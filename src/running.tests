@@ -137,3 +137,18 @@ test "a groove that takes more oil than it gives never counts as cooling" {
   expect setup.try_at(45.0, rough).flow_m3_s < 0.0
   expect setup.run(rough) is :troubled(_)
 }
+
+// This shaft barely turns, so the flow is the small difference of two that suction makes huge.
+test "figures aren't shown if rounding has lost track of the oil" {
+  var setup = pump()
+  setup.bearing.grooves = [Groove { center_deg: 67.3, arc_deg: 0.135, length_mm: 0.01 }]
+  setup.bearing.diameter_mm = 18.5
+  setup.bearing.length_mm = 0.12
+  setup.supply = Supply { pressure_kpa: 0.005, temperature_c: 45.0, cavitation_kpa: -33.0 }
+  setup.oil = oil_between((40.0, 179_000.0), (200.0, 2.0))
+  setup.clearance_um = 77
+  setup.duty = Duty { name: "creep", load_n: 7.7e-6, speed_rpm: 0.0065 }
+  oil = setup.try_at(45.0, grid.standard).rest.film
+  expect not oil.supply_flow.is_near(oil.end_flow, 1e-3 * oil.end_flow)
+  expect setup.run() == :troubled(:unsettled)
+}
