@@ -48,6 +48,13 @@ pub fn Setup.run(self, resolution: Resolution = grid.standard) -> Run {
   }
 
   claim if result is :steady(figures) { figures.lowest_pa >= @supply.cavitation_kpa * 1000.0 }
+  claim if result is :steady(figures) {
+    @oil.cst_at(figures.temperature_c) is some(cst) and identical(cst, figures.viscosity_cst)
+  }
+
+  claim if result is :steady(figures) { @floats_as_shown(figures, resolution) }
+  claim if result is :steady(figures) { @sheds_its_heat(figures) }
+  claim if result is :troubled(:below_table) { @supply.temperature_c < @oil.coldest_c() }
 
   if @supply.temperature_c > @oil.hottest_c() { return :troubled(:above_table) }
   usual_c = @supply.temperature_c + 15.0
@@ -56,7 +63,11 @@ pub fn Setup.run(self, resolution: Resolution = grid.standard) -> Run {
     return :troubled(:unsettled)
   }
 
-  if trouble(outcome, trial.rest.outcome) is some(reason) { return :troubled(reason) }
+  is_fed_colder = @supply.temperature_c < @oil.coldest_c()
+  if trouble(outcome, trial.rest.outcome, is_fed_colder) is some(reason) {
+    return :troubled(reason)
+  }
+
   if @is_turbulent(trial.viscosity_cst) { return :troubled(:turbulent) }
   if not keeps_its_oil(trial.rest.film) { return :troubled(:unsettled) }
   :steady(@figures(trial))
@@ -67,13 +78,14 @@ fn keeps_its_oil(oil: Film) -> Bool {
   oil.end_flow > 0.0 and (oil.supply_flow - oil.end_flow).abs() <= 1e-3 * oil.end_flow
 }
 
-// A film that collapses at the table's cold end might still hold in colder oil.
-table trouble(heat: roots.Outcome, rest: shaft.Outcome) -> Trouble? {
-  :found | :floats    => none
-  :below | _          => :below_table
-  _      | :collapses => :collapses
-  :above | _          => :above_table
-  _      | _          => :unsettled
+// A film that collapses at the table's cold end might still hold in colder oil. If the oil isn't
+// fed colder than its table, only a negative friction puts the balance below it.
+table trouble(heat: roots.Outcome, rest: shaft.Outcome, is_fed_colder: Bool) -> Trouble? {
+  :found | :floats    | _    => none
+  :below | _          | true => :below_table
+  _      | :collapses | _    => :collapses
+  :above | _          | _    => :above_table
+  _      | _          | _    => :unsettled
 }
 
 // How the bearing would run if its oil were at this temperature.
@@ -82,7 +94,7 @@ data Trial {
   viscosity_cst: F64,
   rest: shaft.Rest,
   torque_nm: F64,
-  flow_m3_s: F64,
+  flow_l_min: F64,
 }
 
 spec fn Setup.allows(self, trial: Trial) -> Bool {
@@ -93,6 +105,11 @@ spec fn Setup.allows(self, trial: Trial) -> Bool {
 // The search stays inside the oil's table, so a balance beyond it is never estimated.
 fn Setup.balance_heat(self, resolution: Resolution, guess_c: F64) -> (roots.Outcome, Trial) {
   claim if succeeds { @allows(result.1) }
+  claim if succeeds {
+    @try_at(result.1.temperature_c, resolution) returns trial and identical(trial, result.1)
+  }
+
+  claim if succeeds and result.0 is :found { @spare_cooling(result.1).abs() <= 1e-3 }
 
   low = max(@oil.coldest_c(), @supply.temperature_c)
   temperatures = Search { low, high: @oil.hottest_c(), tolerance: 1e-3 }
@@ -112,7 +129,7 @@ fn Setup.balance_heat(self, resolution: Resolution, guess_c: F64) -> (roots.Outc
 // and one more degree's worth, so that a bearing which barely warms can settle too. Oil that
 // flows backward, from the ends to a groove, never makes a balance.
 fn Setup.spare_cooling(self, trial: Trial) -> F64 {
-  watts_per_degree = trial.flow_m3_s * @oil.density_kg_m3 * @oil.specific_heat_j_kg_k
+  watts_per_degree = trial.flow_l_min / 60_000.0 * @oil.density_kg_m3 * @oil.specific_heat_j_kg_k
   carried_w = watts_per_degree * (trial.temperature_c - @supply.temperature_c)
   friction_w = trial.torque_nm * @radians_per_s()
   (carried_w - friction_w) / (friction_w.abs() + max(watts_per_degree, 0.0))
@@ -120,6 +137,9 @@ fn Setup.spare_cooling(self, trial: Trial) -> F64 {
 
 fn Setup.try_at(self, temperature_c: F64, resolution: Resolution) -> Trial {
   claim if succeeds { @allows(result) }
+  claim if succeeds {
+    @oil.cst_at(result.temperature_c) is some(cst) and identical(cst, result.viscosity_cst)
+  }
 
   viscosity_cst = @oil.cst_at(temperature_c) else panic("the search stays inside the table")
   pascal_seconds = viscosity_cst * 1e-6 * @oil.density_kg_m3
@@ -135,7 +155,7 @@ fn Setup.try_at(self, temperature_c: F64, resolution: Resolution) -> Trial {
   volume = radius.powi(2) * @gap_m()
   torque_nm = rest.film.torque() * volume
   flow_m3_s = rest.film.end_flow * @radians_per_s() * volume / 2.0
-  Trial { temperature_c, viscosity_cst, rest, torque_nm, flow_m3_s }
+  Trial { temperature_c, viscosity_cst, rest, torque_nm, flow_l_min: flow_m3_s * 60_000.0 }
 }
 
 fn Setup.figures(self, trial: Trial) -> Figures {
@@ -152,7 +172,7 @@ fn Setup.figures(self, trial: Trial) -> Figures {
     viscosity_cst: trial.viscosity_cst,
     friction_w: trial.torque_nm * @radians_per_s(),
     torque_nm: trial.torque_nm,
-    flow_l_min: trial.flow_m3_s * 60_000.0,
+    flow_l_min: trial.flow_l_min,
     peak_pa: pressures.max() else panic("a film has cells"),
     lowest_pa: pressures.min() else panic("a film has cells"),
   }
@@ -167,3 +187,55 @@ fn Setup.radians_per_s(self) -> F64 { @duty.speed_rpm.abs() * tau / 60.0 }
 
 // The gap around a centered shaft, which is half of the clearance.
 fn Setup.gap_m(self) -> F64 { F64(@clearance_um) * 0.5e-6 }
+
+// The spec functions below work everything out again from the job's numbers, and share no helper or
+// tolerance with this module's code, so that a slip there fails the proof.
+
+spec fn Setup.stated_load(self) -> Force {
+  angle = @duty.load_deg.to_radians() * @duty.speed_rpm.sign()
+  size = @duty.load_n / (@bearing.diameter_mm / 2000.0).powi(2)
+  Force { x: size * angle.cos(), y: size * angle.sin() }
+}
+
+spec fn Setup.stated_pressures(self, viscosity_cst: F64) -> Pressures {
+  pascal_seconds = viscosity_cst * 1e-6 * @oil.density_kg_m3
+  speed = @duty.speed_rpm.abs() * tau / 60.0
+  radius_over_gap = @bearing.diameter_mm / 2000.0 / (F64(@clearance_um) * 0.5e-6)
+  Pressures {
+    unit: 6.0 * pascal_seconds * speed * radius_over_gap.powi(2),
+    supply: @supply.pressure_kpa * 1000.0,
+    cavitation: @supply.cavitation_kpa * 1000.0,
+  }
+}
+
+// The figures are those of a film that's solved at their own viscosity. It carries the duty's load,
+// and loses as much oil as it's fed.
+spec fn Setup.floats_as_shown(self, figures: Figures, resolution: Resolution) -> Bool {
+  given = @stated_pressures(figures.viscosity_cst)
+  shaft.find_rest(@bearing.sleeve(@duty), @stated_load(), given, resolution) returns rest
+    and shaft.is_in_balance(rest.film, @stated_load())
+    and rest.film.position.eccentricity <= 0.999
+    and rest.film.end_flow > 0.0
+    and (rest.film.supply_flow - rest.film.end_flow).abs() <= 1e-3 * rest.film.end_flow
+    and @shows(figures, rest.film)
+}
+
+spec fn Setup.shows(self, figures: Figures, oil: Film) -> Bool {
+  gap_m = F64(@clearance_um) * 0.5e-6
+  volume = (@bearing.diameter_mm / 2000.0).powi(2) * gap_m
+  speed = @duty.speed_rpm.abs() * tau / 60.0
+  identical(figures.eccentricity, oil.position.eccentricity)
+    and identical(figures.film_um, gap_m * 1e6 * (1.0 - oil.position.eccentricity))
+    and identical(figures.torque_nm, oil.torque() * volume)
+    and identical(figures.friction_w, figures.torque_nm * speed)
+    and identical(figures.flow_l_min, oil.end_flow * speed * volume / 2.0 * 60_000.0)
+    and every pressure in oil.pressures { figures.lowest_pa <= pressure <= figures.peak_pa }
+}
+
+// The heat that's unaccounted for is at most 0.1% of the friction's, and a thousandth of a degree.
+spec fn Setup.sheds_its_heat(self, figures: Figures) -> Bool {
+  watts_per_degree = figures.flow_l_min / 60_000.0 * @oil.density_kg_m3 * @oil.specific_heat_j_kg_k
+  carried_w = watts_per_degree * (figures.temperature_c - @supply.temperature_c)
+  scale_w = figures.friction_w.abs() + max(watts_per_degree, 0.0)
+  ((carried_w - figures.friction_w) / scale_w).abs() <= 1e-3
+}

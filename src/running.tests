@@ -134,7 +134,7 @@ test "a groove that takes more oil than it gives never counts as cooling" {
   setup.supply.pressure_kpa = 0.0
   setup.oil = oil_between((20.0, 133.0), each((45.0, 37.0), (100.0, 6.8)))
   setup.duty = Duty { name: "creep", load_n: 0.01, speed_rpm: 0.001 }
-  expect setup.try_at(45.0, rough).flow_m3_s < 0.0
+  expect setup.try_at(45.0, rough).flow_l_min < 0.0
   expect setup.run(rough) is :troubled(_)
 }
 
@@ -151,4 +151,62 @@ test "figures aren't shown if rounding has lost track of the oil" {
   oil = setup.try_at(45.0, grid.standard).rest.film
   expect not oil.supply_flow.is_near(oil.end_flow, 1e-3 * oil.end_flow)
   expect setup.run() == :troubled(:unsettled)
+}
+
+// This slow shaft sinks to the wall. There the supply's pressure drives it round, so its friction
+// is negative.
+test "a table that covers the supply's temperature is never blamed for not going cold enough" {
+  var setup = pump()
+  setup.bearing.grooves = [
+    Groove { center_deg: 34.6, arc_deg: 101.6, length_mm: 2.3 },
+    Groove { center_deg: 48.7, arc_deg: 5.1, length_mm: 3.4 },
+  ]
+
+  setup.bearing.diameter_mm = 25.5
+  setup.bearing.length_mm = 32.0
+  setup.supply = Supply { pressure_kpa: 4400.0, temperature_c: 45.0, cavitation_kpa: 0.0 }
+  setup.oil = oil_between((40.0, 57.5), (200.0, 2.0))
+  setup.clearance_um = 80
+  setup.duty = Duty { name: "barring", load_n: 11_200.0, speed_rpm: 5.1 }
+  trial = setup.try_at(45.0, grid.standard)
+  expect trial.torque_nm < 0.0 and trial.rest.outcome == :collapses
+  expect setup.run() == :troubled(:collapses)
+}
+
+// This starts from the figures alone, and works in newtons and meters, with its own angles.
+test "a film solved at the reported place and viscosity has the reported figures" {
+  var setup = pump()
+  setup.bearing.length_mm = 90.0
+  setup.oil.density_kg_m3 = 900.0
+  setup.oil.specific_heat_j_kg_k = 1800.0
+  way = each(1.0, -1.0)
+  load_n = each(300.0, 20_000.0)
+  setup.duty = Duty { name: "any", load_n, speed_rpm: way * 1200.0, load_deg: 30.0 }
+  figures = steady(setup)
+
+  radius = 0.05
+  gap = 75e-6
+  speed = 40.0 * pi
+  groove = grid.Groove { angle: way * pi * 10.0 / 9.0, half_arc: pi / 18.0, half_length: 0.8 }
+  oil = film.solve(
+    grid.Sleeve { half_length: 0.9, grooves: [groove] },
+    grid.Position {
+      eccentricity: 1.0 - figures.film_um * 1e-6 / gap,
+      angle: way * figures.film_deg * pi / 180.0,
+    },
+    Pressures {
+      unit: 6.0 * figures.viscosity_cst * 900e-6 * speed * radius * radius / (gap * gap),
+      supply: 1e5,
+      cavitation: -2e4,
+    },
+    rough,
+  )
+
+  push_n = oil.force().size() * radius * radius
+  expect push_n.is_near(load_n, 0.0012 * load_n)
+  expect grid.shortest_turn(way * oil.force().angle() - 7.0 * pi / 6.0).abs() < 0.0012
+  fed_m3_s = oil.supply_flow * speed * radius * radius * gap / 2.0
+  expect figures.flow_l_min.is_near(fed_m3_s * 60_000.0, 1e-6)
+  rise = oil.torque() * radius * radius * gap * speed / (fed_m3_s * 900.0 * 1800.0)
+  expect figures.temperature_c.is_near(45.0 + rise, 0.001 * (rise + 1.0))
 }
