@@ -54,6 +54,7 @@ pub fn Setup.run(self, resolution: Resolution = grid.standard) -> Run {
 
   claim if result is :steady(figures) { @floats_as_shown(figures, resolution) }
   claim if result is :steady(figures) { @sheds_its_heat(figures) }
+  claim if result is :steady(figures) { @taylor_number(figures.viscosity_cst) <= 41.3 }
   claim if result is :troubled(:below_table) { @supply.temperature_c < @oil.coldest_c() }
 
   if @supply.temperature_c > @oil.hottest_c() { return :troubled(:above_table) }
@@ -68,7 +69,7 @@ pub fn Setup.run(self, resolution: Resolution = grid.standard) -> Run {
     return :troubled(reason)
   }
 
-  if @is_turbulent(trial.viscosity_cst) { return :troubled(:turbulent) }
+  if not @is_laminar(trial.viscosity_cst) { return :troubled(:turbulent) }
   if not keeps_its_oil(trial.rest.film) { return :troubled(:unsettled) }
   :steady(@figures(trial))
 }
@@ -178,9 +179,11 @@ fn Setup.figures(self, trial: Trial) -> Figures {
   }
 }
 
-fn Setup.is_turbulent(self, viscosity_cst: F64) -> Bool {
+fn Setup.is_laminar(self, viscosity_cst: F64) -> Bool {
+  claim result == (@taylor_number(viscosity_cst) <= 41.3)
+
   reynolds = @radians_per_s() * @bearing.radius_m() * @gap_m() / (viscosity_cst * 1e-6)
-  reynolds * (@gap_m() / @bearing.radius_m()).sqrt() > laminar_limit
+  reynolds * (@gap_m() / @bearing.radius_m()).sqrt() <= laminar_limit
 }
 
 fn Setup.radians_per_s(self) -> F64 { @duty.speed_rpm.abs() * tau / 60.0 }
@@ -238,4 +241,11 @@ spec fn Setup.sheds_its_heat(self, figures: Figures) -> Bool {
   carried_w = watts_per_degree * (figures.temperature_c - @supply.temperature_c)
   scale_w = figures.friction_w.abs() + max(watts_per_degree, 0.0)
   ((carried_w - figures.friction_w) / scale_w).abs() <= 1e-3
+}
+
+spec fn Setup.taylor_number(self, viscosity_cst: F64) -> F64 {
+  radius_m = @bearing.diameter_mm / 2000.0
+  gap_m = F64(@clearance_um) * 0.5e-6
+  surface_speed = @duty.speed_rpm.abs() * tau / 60.0 * radius_m
+  surface_speed * gap_m / (viscosity_cst * 1e-6) * (gap_m / radius_m).sqrt()
 }

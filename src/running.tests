@@ -210,3 +210,26 @@ test "a film solved at the reported place and viscosity has the reported figures
   rise = oil.torque() * radius * radius * gap * speed / (fed_m3_s * 900.0 * 1800.0)
   expect figures.temperature_c.is_near(45.0 + rise, 0.001 * (rise + 1.0))
 }
+
+// With a radius of 50 mm, a gap of 0.5 mm and 5 cSt, Taylor's number is half of the speed in
+// radians a second. So it's 41.3 at 788.77 rpm.
+test "a film is turbulent from just past a Taylor number of 41.3, whichever way the shaft turns" {
+  var setup = pump()
+  setup.oil = oil_between((0.0, 5.0), (200.0, 5.0))
+  setup.clearance_um = 1000
+  way = each(1.0, -1.0)
+  setup.duty = Duty { name: "light", load_n: 100.0, speed_rpm: way * 788.7 }
+  expect setup.run(rough) is :steady(_)
+  setup.duty.speed_rpm = way * 788.8
+  expect setup.run(rough) == :troubled(:turbulent)
+}
+
+// Here the limit is at 14 cSt. The oil is fed at 37, and only its own friction thins it that far.
+test "turbulence is judged at the running temperature" {
+  var setup = pump()
+  setup.clearance_um = 250
+  setup.duty.speed_rpm = 17_669.0
+  expect setup.is_laminar(14.01) and not setup.is_laminar(13.99)
+  expect setup.balance_heat(rough, 60.0).1.viscosity_cst < 13.9
+  expect setup.run(rough) == :troubled(:turbulent)
+}
