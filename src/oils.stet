@@ -30,13 +30,31 @@ fn is_in_order(readings: [Reading]) -> Bool {
   }
 }
 
-pub fn Oil.coldest_c(self) -> F64 { @viscosity[0].temperature_c }
+pub fn Oil.coldest_c(self) -> F64 {
+  claim @viscosity.any(row => row.temperature_c == result)
+  claim every row in @viscosity { result <= row.temperature_c }
 
-pub fn Oil.hottest_c(self) -> F64 { @viscosity[@viscosity.size - 1].temperature_c }
+  @viscosity[0].temperature_c
+}
+
+pub fn Oil.hottest_c(self) -> F64 {
+  claim @viscosity.any(row => row.temperature_c == result)
+  claim every row in @viscosity { row.temperature_c <= result }
+
+  @viscosity[@viscosity.size - 1].temperature_c
+}
 
 // Returns none for a temperature that the table doesn't cover.
 pub fn Oil.cst_at(self, temperature_c: F64) -> F64? {
   claim (result is not none) == (@coldest_c() <= temperature_c <= @hottest_c())
+
+  // An answer comes only from two neighboring rows that lie on either side of the temperature.
+  claim if result is some(cst) {
+    any i in 1..@viscosity.size {
+      @viscosity[i - 1].temperature_c <= temperature_c <= @viscosity[i].temperature_c
+        and identical(cst, interpolate(@viscosity[i - 1], @viscosity[i], temperature_c))
+    }
+  }
 
   if not (@coldest_c() <= temperature_c <= @hottest_c()) { return none }
   var above = 1

@@ -20,6 +20,24 @@ test "between rows it follows the ASTM chart" {
   expect (vg46().cst_at(80.0) else 0.0).is_near(11.1, 0.1)
 }
 
+// No one line of the chart goes through these rows, so a wrong pair of them gives a wrong answer.
+test "in a long table, it follows the chart between the two nearest rows" {
+  rows = [(-20.0, 5000.0), (0.0, 400.0), (40.0, 90.0), (60.0, 15.0), (150.0, 9.0)]
+  oil = Oil {
+    name: "blend",
+    viscosity: rows.map(((temperature_c, cst)) => Reading { temperature_c, cst }),
+  }
+
+  at = each(1..5)
+  share = each(0.001, 0.5, 0.999)
+  (cold_c, cold_cst) = rows[at - 1]
+  (hot_c, hot_cst) = rows[at]
+  kelvin = (cold_c + 273.15).pow(1.0 - share) * (hot_c + 273.15).pow(share)
+  exponent = (cold_cst + 0.7).log10().pow(1.0 - share) * (hot_cst + 0.7).log10().pow(share)
+  cst = oil.cst_at(kelvin - 273.15) else panic("it's covered")
+  expect cst.is_near(10.0.pow(exponent) - 0.7, 1e-9 * cst)
+}
+
 test "there's no viscosity outside the table" {
   expect vg46().cst_at(each(19.999999, 100.000001, -300.0, F64.infinity(), F64.nan())) is none
 }
