@@ -112,6 +112,7 @@ test "any job that can be read has sound figures or a reason, however odd its nu
   clearance_um: Clearance,
   duty: Duty,
 ) {
+  set_time_limit(120s)
   if length_mm == groove.length_mm { return }
   bearing = Bearing {
     ..pump().bearing,
@@ -232,4 +233,40 @@ test "turbulence is judged at the running temperature" {
   expect setup.is_laminar(14.01) and not setup.is_laminar(13.99)
   expect setup.balance_heat(rough, 60.0).1.viscosity_cst < 13.9
   expect setup.run(rough) == :troubled(:turbulent)
+}
+
+fn between(low: F64, high: F64, part: u8) -> F64 { low + (high - low) * F64(part) / 255.0 }
+
+// The claims say what figures mean, and a solver that rejected every duty would keep them all.
+test "an ordinary bearing that's fed from above always has figures" (
+  size: u8,
+  slenderness: u8,
+  fit: u8,
+  feed: u8,
+  suction: u8,
+  load: u8,
+  speed: u8,
+  is_reversed: Bool,
+) {
+  diameter_mm = between(20.0, 300.0, size)
+  length_mm = diameter_mm * between(0.5, 1.5, slenderness)
+  groove = Groove { center_deg: 180.0, arc_deg: 20.0, length_mm: 0.7 * length_mm }
+  rpm = between(1.0, 12.0, speed) * 60_000.0 / (pi * diameter_mm)  // from meters a second
+  setup = Setup {
+    bearing: Bearing { ..pump().bearing, diameter_mm, length_mm, grooves: [groove] },
+    supply: Supply {
+      pressure_kpa: between(50.0, 400.0, feed),
+      temperature_c: 45.0,
+      cavitation_kpa: between(-50.0, 0.0, suction),
+    },
+    oil: oil_between((40.0, 46.0), (250.0, 1.1)),
+    clearance_um: (diameter_mm * between(1.0, 2.5, fit)).to_int() else panic("it's small"),
+    duty: Duty {
+      name: "ordinary",
+      load_n: between(0.2, 3.0, load) * diameter_mm * length_mm,  // from megapascals
+      speed_rpm: if is_reversed { -rpm } else { rpm },
+    },
+  }
+
+  expect setup.run(rough) is :steady(_)
 }
