@@ -35,6 +35,7 @@ SPEC.md is a brief, so these were decided here. The owner may want them otherwis
 - The thinnest film is measured to the bore, even where it falls on a groove.
 - Viscosity between rows follows the ASTM D341 chart. Density and specific heat don't change with heat.
 - A broken film drags as a whole one would, and a groove doesn't drag.
+- A strong supply can drive a slow shaft round when it's near the wall. Its friction is then negative.
 - A film below the air's pressure draws oil back in at the ends. The flow that's reported, and that
   cools, is what leaves less what's drawn back.
 - The film is shown rounded down, and the temperature rounded up. If rounding would take one of

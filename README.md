@@ -51,22 +51,42 @@ oil whirl, which can shake a fast shaft with a light load, or that the lining ca
 pressure. Starting and stopping rub whatever the clearance.
 
 ## What's proved, and what isn't
+The proofs are about the computed figures, in runs that finish. They don't show that the figures
+match a real bearing, or that the program never crashes.
+
 Proved:
 - No pressure in a solved film, nor the lowest in a duty's figures, is below the cavitation pressure.
   The solver rounds up to it, and it's only tested that this hides no real suction.
-- The choice is a listed oil that was run in every duty, and in each its computed film meets the
+- `choose` runs every listed oil at every clearance of the sweep, once and in every duty, and nothing
+  else. The default sweep is only tested.
+- There's a choice whenever anything that was tried is acceptable. In every duty, its film meets the
   roughness limit and its temperature the heat limit. The same holds for every clearance that was
   tried in its acceptable range, and the range stops only at a rejected one or the sweep's end.
-- There's a choice whenever anything that was tried is acceptable.
-- Looking up a viscosity gives nothing outside the oil's table, and no duty has figures at a
-  temperature outside it.
+- No acceptable candidate has more room to spare than the choice, and a tie goes to the first. How
+  that room is measured is only tested.
+- A duty's figures are at a temperature inside the oil's table, and their viscosity comes from the two
+  rows around it. The curve between those rows is only tested.
+- A duty's film, friction, flow and pressures are those of one film, solved at that viscosity and at
+  the duty's speed and supply. Laying out its grooves, and the angle that's shown, are only tested.
+- The first lines of `choose` name the oil, clearance and range that were found. The first line of
+  `solve` says "acceptable" just when every duty meets both limits.
+- Rounding never makes the film thicker or the oil cooler, and never takes either, or the lowest
+  pressure, across a limit that it meets. Writing those numbers into the table is only tested.
+- Once there's an answer, its report is all that's printed, and the exit code is 0 if it's acceptable
+  and 1 if not, or 3 if writing failed. A mistake in the job prints no report, and exits with 2.
 
-Checked on every run: the film's force matches the load to about 0.1%, and the heat balances about as
-closely. If not, the duty is rejected.
+Checked on every run, and it's proved that a duty which fails one of these has no figures:
+- The film's force matches the load to 0.1%, plus a small allowance for the supply pressure and the
+  film's stiffness. With next to no load, that allowance can be more than the load.
+- The oil carries off the friction's heat, to 0.1% plus a thousandth of a degree.
+- Oil leaves, and what leaves is within 0.1% of what's fed.
+- The Taylor number is at most 41.3, and the film is at least a thousandth of the radial clearance.
 
 Only tested:
 - That the figures are right. Load, friction and flow are within 3% of Raimondi and Boyd's handbook
-  table, and force and flow within 4% of a separate plain solver. As much oil leaves as is fed. The
-  flow from a small hole comes out a few percent low, and more with the shaft almost touching.
-- Viscosity between a table's rows, that the whole sweep is tried in order, that the choice is the one with
-  the most room to spare, reading the job, and the report's wording.
+  table, and force and flow within 4% of a separate plain solver. The flow from a small hole comes
+  out a few percent low, and more with the shaft almost touching.
+- That a duty which could run steadily gets figures, and that a rejected one gets the right reason.
+  A few do end with "no steady balance was found".
+- Reading the command line and the job, and the rest of the report. Its tables are read back from the
+  text, and compared with what was found.
