@@ -67,13 +67,14 @@ Proved:
 - A duty's figures are at a temperature inside the oil's table, and their viscosity comes from the two
   rows around it. The curve between those rows is only tested.
 - A duty's film, friction, flow and pressures are those of one film, solved at that viscosity and at
-  the duty's speed and supply. Laying out its grooves, and the angle that's shown, are only tested.
+  the duty's speed and supply. Laying out its grooves, solving it, adding up its force and drag, and
+  the angle that's shown are only tested.
 - The first lines of `choose` name the oil, clearance and range that were found. The first line of
   `solve` says "acceptable" just when every duty meets both limits.
 - Rounding never makes the film thicker or the oil cooler, and never takes either, or the lowest
   pressure, across a limit that it meets. Writing those numbers into the table is only tested.
 - Once there's an answer, its report is all that's printed, and the exit code is 0 if it's acceptable
-  and 1 if not, or 3 if writing failed. A mistake in the job prints no report, and exits with 2.
+  and 1 if not, or 3 if writing failed. A job that's refused prints no report, and exits with 2.
 
 Checked on every run, and it's proved that a duty which fails one of these has no figures:
 - The film's force matches the load to 0.1%, plus a small allowance for the supply pressure and the
