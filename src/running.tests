@@ -270,3 +270,16 @@ test "an ordinary bearing that's fed from above always has figures" (
 
   expect setup.run(rough) is :steady(_)
 }
+
+// A belt pulls the shaft up onto the only groove, and all but shuts off the oil. The supply could
+// hold this shaft near the center, but it never gets that far from the wall.
+test "a shaft that's caught on its groove isn't shown floating clear of it" {
+  var setup = pump()
+  setup.bearing.grooves = [Groove { center_deg: 180.0, arc_deg: 20.0, length_mm: 70.0 }]
+  setup.supply = Supply { pressure_kpa: 300.0, temperature_c: 45.0, cavitation_kpa: 0.0 }
+  setup.clearance_um = 200
+  setup.duty = Duty { name: "belt", load_n: 1000.0, speed_rpm: 300.0, load_deg: 185.0 }
+  rest = setup.try_at(50.0, grid.standard).rest
+  expect rest.outcome == :floats and rest.film.position.eccentricity.is_near(0.976, 0.002)
+  expect setup.run() == :troubled(:above_table)
+}
