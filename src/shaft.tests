@@ -75,3 +75,60 @@ test "a film under a thousandth of the gap never counts as floating" {
   rest = find_rest(sleeve, Force { x: -force.x, y: -force.y }, fed, coarse)
   expect rest.outcome == if eccentricity < 0.999 { Outcome.floats } else { Outcome.collapses }
 }
+
+// With fewer sectors the force ripples over a hole, and balances at several places close together.
+const fine_around = Resolution { around: 72, along: 2 }
+
+// A slow, plain lift-off. The shaft is let go at the wall, where its load presses it, and creeps
+// the way that it's pushed. Returns the eccentricity at which it stops, or none if it keeps
+// circling.
+fn let_go(sleeve: Sleeve, load: Force, given: Pressures) -> F64? {
+  var position = Position { eccentricity: 0.999, angle: load.angle() }
+  var step = 0.03, last_push = 0.0
+  for _ in 0..5000 {
+    if position.eccentricity < 0.2 { return none }
+    net = film.solve(sleeve, position, given, fine_around).force().plus(load)
+    if net.size() < 1e-3 * load.size() { return position.eccentricity }
+    push = net.angle()
+    step = if (push - last_push).cos() < 0.8 { step / 2.0 } else { min(1.2 * step, 0.03) }
+    last_push = push
+
+    // A thin film is hard to squeeze.
+    outward = step * (push - position.angle).cos() * (1.0 - position.eccentricity.powi(2))
+    turn = (step * (push - position.angle).sin()).atan2(position.eccentricity + outward)
+    position = Position {
+      eccentricity: min((position.eccentricity + outward).abs(), 0.999),
+      angle: position.angle + turn,
+    }
+  }
+
+  panic("it stops or gets near the center")
+}
+
+table Feed | half_arc: F64 | half_length: F64 {
+  hole     | 0.1           | 0.1
+  slot     | 0.17          | 0.7
+  pocket   | 0.3           | 0.5
+}
+
+// The loads lie on both sides of the supply's own push, and on and beside the groove.
+test "a shaft is found where a slow, plain lift-off stops" {
+  set_time_limit(120s)
+  feed = each(Feed.all)
+  groove = Groove { angle: pi, half_arc: feed.half_arc, half_length: feed.half_length }
+  sleeve = Sleeve { half_length: 1.0, grooves: [groove] }
+  given = Pressures { unit: each(1.0, 10.0), supply: 1.0, cavitation: 0.0 }
+  push = film.solve(sleeve, Position { eccentricity: 0.0, angle: 0.0 }, given, fine_around).force()
+  load = Force.toward(
+    pi + feed.half_arc * each(-0.5, 0.2, 0.6, 5.0),
+    push.size() * each(0.2, 0.8, 1.2, 4.0),
+  )
+
+  rest = find_rest(sleeve, load, given, fine_around)
+  expect rest.outcome == :floats
+  found = 1.0 - rest.film.position.eccentricity
+  match let_go(sleeve, load, given) {
+    some(eccentricity) => expect found.is_near(1.0 - eccentricity, 0.05 * found)
+    none => expect found > 0.5
+  }
+}
