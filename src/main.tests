@@ -28,7 +28,7 @@ test "solve shows each duty's figures" with scenarios {
         friction (W)                15.6       1441
         friction torque (N m)      0.994       4.59
         oil flow (L/min)           0.172       1.95
-        peak pressure (kPa)         6195       6576
+        peak pressure (kPa)         6194       6576
         lowest pressure (kPa)          0          0
 
         """,

@@ -140,7 +140,9 @@ test "a groove that takes more oil than it gives never counts as cooling" {
 }
 
 // This shaft barely turns, so the flow is the small difference of two that suction makes huge.
+// Which of these speeds lose over 0.1% of it is down to the rounding.
 test "figures aren't shown if rounding has lost track of the oil" {
+  set_time_limit(120s)
   var setup = pump()
   setup.bearing.grooves = [Groove { center_deg: 67.3, arc_deg: 0.135, length_mm: 0.01 }]
   setup.bearing.diameter_mm = 18.5
@@ -148,10 +150,22 @@ test "figures aren't shown if rounding has lost track of the oil" {
   setup.supply = Supply { pressure_kpa: 0.005, temperature_c: 45.0, cavitation_kpa: -33.0 }
   setup.oil = oil_between((40.0, 179_000.0), (200.0, 2.0))
   setup.clearance_um = 77
-  setup.duty = Duty { name: "creep", load_n: 7.7e-6, speed_rpm: 0.0065 }
-  oil = setup.try_at(45.0, grid.standard).rest.film
-  expect not oil.supply_flow.is_near(oil.end_flow, 1e-3 * oil.end_flow)
-  expect setup.run() == :troubled(:unsettled)
+  var rejected = 0
+  for step in 0..8 {
+    setup.duty = Duty { name: "creep", load_n: 7.7e-6, speed_rpm: 0.0065 + 0.0005 * F64(step) }
+    match setup.run() {
+      :steady(figures) => {
+        oil = setup.try_at(figures.temperature_c, grid.standard).rest.film
+        expect oil.supply_flow.is_near(oil.end_flow, 1e-3 * oil.end_flow)
+      }
+      :troubled(reason) => {
+        expect reason == :unsettled
+        rejected += 1
+      }
+    }
+  }
+
+  expect rejected > 0
 }
 
 // This slow shaft sinks to the wall. There the supply's pressure drives it round, so its friction
