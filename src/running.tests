@@ -297,3 +297,23 @@ test "a shaft that's caught on its groove isn't shown floating clear of it" {
   expect rest.outcome == :floats and rest.film.position.eccentricity.is_near(0.976, 0.002)
   expect setup.run() == :troubled(:above_table)
 }
+
+// A wick feeds it, so there's no supply pressure.
+fn wick_fed() -> Setup {
+  var setup = pump()
+  setup.bearing.diameter_mm = 90.0
+  setup.bearing.length_mm = 138.0
+  setup.bearing.grooves =
+    [90.0, 270.0].map(center_deg => { Groove { center_deg, arc_deg: 31.0, length_mm: 77.0 } })
+
+  setup.supply = Supply { pressure_kpa: 0.0, temperature_c: 30.0, cavitation_kpa: -50.0 }
+  setup.oil = oil_between((10.0, 710.0), (150.0, 4.27))
+  setup.clearance_um = 220
+  setup.duty = Duty { name: "full", load_n: 13_800.0, speed_rpm: 4000.0 }
+  setup
+}
+
+// Its flow falls off in hot oil, so it makes too much heat above 120 C as well as below 87.
+test "a bearing that settles as it warms isn't said to run off its table" {
+  expect wick_fed().run() is :steady(figures) and figures.temperature_c.is_near(87.0, 1.0)
+}
