@@ -317,3 +317,22 @@ fn wick_fed() -> Setup {
 test "a bearing that settles as it warms isn't said to run off its table" {
   expect wick_fed().run() is :steady(figures) and figures.temperature_c.is_near(87.0, 1.0)
 }
+
+test "a duty gets the first balance that a plain warm-up reaches, however far its table goes" {
+  set_time_limit(120s)
+  var setup = wick_fed()
+  setup.duty.speed_rpm = each(500.0, 2000.0, 4000.0, 5000.0)
+  setup.supply.temperature_c = each(30.0, 60.0)
+  setup.supply.pressure_kpa = each(0.0, 100.0)
+  setup.oil = oil_between((10.0, 710.0), each((100.0, 11.4), (150.0, 4.27), (250.0, 1.4)))
+  var warm_c = setup.supply.temperature_c
+  while warm_c <= setup.oil.hottest_c() and setup.spare_cooling(setup.try_at(warm_c, rough)) < 0.0 {
+    warm_c += 2.0
+  }
+
+  if warm_c > setup.oil.hottest_c() {
+    expect setup.run(rough) == :troubled(:above_table)
+  } else {
+    expect setup.run(rough) is :steady(figures) and figures.temperature_c.is_near(warm_c - 1.0, 1.1)
+  }
+}
