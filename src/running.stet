@@ -58,8 +58,7 @@ pub fn Setup.run(self, resolution: Resolution = grid.standard) -> Run {
   claim if result is :troubled(:below_table) { @supply.temperature_c < @oil.coldest_c() }
 
   if @supply.temperature_c > @oil.hottest_c() { return :troubled(:above_table) }
-  usual_c = @supply.temperature_c + 15.0
-  guess_c = @balance_heat(rough, usual_c).1.temperature_c catch film.Unsettled(_) { usual_c }
+  guess_c = @guess_c(resolution) catch film.Unsettled(_) { @usual_c() }
   (outcome, trial) = @balance_heat(resolution, guess_c) catch film.Unsettled(_) {
     return :troubled(:unsettled)
   }
@@ -101,6 +100,27 @@ data Trial {
 spec fn Setup.allows(self, trial: Trial) -> Bool {
   @oil.coldest_c() <= trial.temperature_c <= @oil.hottest_c()
     and trial.rest.film.is_never_below(@supply.cavitation_kpa * 1000.0)
+}
+
+fn Setup.usual_c(self) -> F64 { @supply.temperature_c + 15.0 }
+
+// A temperature near the balance.
+fn Setup.guess_c(self, resolution: Resolution) -> F64 {
+  (outcome, trial) = @balance_heat(rough, @usual_c())
+  if outcome is :above { @warm_up_c(resolution) } else { trial.temperature_c }
+}
+
+// A flow may fall off in hot oil, and then a search can leap the only stretch where it's enough. So
+// this warms the oil in small steps, until it sheds its heat or its table ends.
+fn Setup.warm_up_c(self, resolution: Resolution) -> F64 {
+  var temperature_c = max(@oil.coldest_c(), @supply.temperature_c)
+  while temperature_c < @oil.hottest_c() {
+    trial = @try_at(temperature_c, resolution)
+    if trial.rest.outcome is :floats and @spare_cooling(trial) >= 0.0 { return temperature_c }
+    temperature_c += 2.0 + 0.05 * (temperature_c - @supply.temperature_c)
+  }
+
+  @oil.hottest_c()
 }
 
 // The search stays inside the oil's table, so a balance beyond it is never estimated.

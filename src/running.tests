@@ -313,9 +313,9 @@ fn wick_fed() -> Setup {
   setup
 }
 
-// Its flow falls off in hot oil, so it makes too much heat above 120 C as well as below 87.
+// Its flow falls off in hot oil, so it makes too much heat above 111 C as well as below 92.
 test "a bearing that settles as it warms isn't said to run off its table" {
-  expect wick_fed().run() is :steady(figures) and figures.temperature_c.is_near(87.0, 1.0)
+  expect wick_fed().run() is :steady(figures) and figures.temperature_c.is_near(92.0, 1.0)
 }
 
 test "a duty gets the first balance that a plain warm-up reaches, however far its table goes" {
