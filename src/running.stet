@@ -253,6 +253,8 @@ spec fn Setup.shows(self, figures: Figures, oil: Film) -> Bool {
     and identical(figures.friction_w, figures.torque_nm * speed)
     and identical(figures.flow_l_min, oil.end_flow * speed * volume / 2.0 * 60_000.0)
     and every pressure in oil.pressures { figures.lowest_pa <= pressure <= figures.peak_pa }
+    and oil.pressures.any(pressure => identical(pressure, figures.lowest_pa))
+    and oil.pressures.any(pressure => identical(pressure, figures.peak_pa))
 }
 
 // The heat that's unaccounted for is at most 0.1% of the friction's, and a thousandth of a degree.
