@@ -9,7 +9,16 @@ SPEC.md is a brief, so these were decided here. The owner may want them otherwis
 - **Where does the heat go?** All of it leaves in the oil, and none through the housing. That errs
   on the hot side, most of all for a slow bearing with little flow.
 - **Is there always an oil feed?** A bearing needs at least one groove or hole. One that only dips
-  in a bath, or is oiled by a ring, can be approximated by a groove at no pressure.
+  in a bath, or is oiled by a ring, can be approximated by a groove at no pressure. With a cavitation
+  pressure below 0, such a bearing often draws in more at its ends than it loses. Nothing then cools
+  it, so it's rejected as hotter than its table goes.
+- **Should the pump's work count as heat?** Only friction does. The supply's pressure would add up
+  to 0.6 C for each 1,000 kPa, so a strong supply errs on the cool side.
+- **Should a second resting place count?** The shaft is judged where it stops as it lifts off. With a
+  light load it may also be able to rest over a groove, on a far thinner film, if a jolt or another
+  duty puts it there. Judging the thinnest of all would be safer, and slower.
+- **Should a shaft that would whirl be rejected?** It isn't checked. A light load on a film that never
+  breaks can whirl at any speed, and it shows as a thick film that's acceptable.
 
 ## Rules that must always hold
 1. The film's pressure is never below the cavitation pressure that I stated.
@@ -31,7 +40,9 @@ SPEC.md is a brief, so these were decided here. The owner may want them otherwis
   steady balance was found.
 - A film under a thousandth of the radial clearance counts as unable to carry the load.
 - Where several places would carry the load, the shaft takes the first that it reaches as it lifts
-  off the wall.
+  off the wall, from where its load presses it.
+- Before a duty is said to run hotter than its table, its oil is warmed in steps of 2 C plus a
+  twentieth of its rise, in case it sheds its heat on the way.
 - The thinnest film is measured to the bore, even where it falls on a groove.
 - Viscosity between rows follows the ASTM D341 chart. Density and specific heat don't change with heat.
 - A broken film drags as a whole one would, and a groove doesn't drag.

@@ -31,8 +31,8 @@ and 3 if the report couldn't be written.
 
 ## The job file
 Start from [examples/pump.json](examples/pump.json). **A clearance is the bore less the shaft's
-diameter, when warm.** Angles start at the bottom and grow the way that the shaft turns. Pressures
-are above the air's.
+diameter, when warm.** Angles start at the bottom and grow the way that the shaft turns at a
+positive speed. They stay the same for a duty in reverse. Pressures are above the air's.
 
 | Part | Fields |
 |-|-|
@@ -46,9 +46,9 @@ are above the air's.
 
 ## What it leaves out
 The shaft is rigid and straight in its sleeve, the load is steady, and the film has one temperature,
-so its hottest spot will be hotter than reported. Heat leaves only in the oil. It doesn't check for
-oil whirl, which can shake a fast shaft with a light load, or that the lining can bear the peak
-pressure. Starting and stopping rub whatever the clearance.
+so its hottest spot will be hotter than reported. Heat comes only from friction, and leaves only in
+the oil. It doesn't check for oil whirl, which can shake a shaft with a light load, or that the
+lining can bear the peak pressure. Starting and stopping rub whatever the clearance.
 
 ## What's proved, and what isn't
 The proofs are about the computed figures, in runs that finish. They don't show that the figures
@@ -86,8 +86,12 @@ Checked on every run, and it's proved that a duty which fails one of these has n
 Only tested:
 - That the figures are right. Load, friction and flow are within 3% of Raimondi and Boyd's handbook
   table, and force and flow within 4% of a separate plain solver. The flow from a small hole comes
-  out a few percent low, and more with the shaft almost touching.
+  out a few percent low, and more with the shaft almost touching. A film that's thinnest at a
+  groove can come out about 5% too thick, and over 10% with the shaft almost touching.
+- Which place the shaft rests at, if several would carry the load, and which temperature the oil
+  settles at. They're compared with a slow, plain lift-off and warm-up. With a light load near a
+  groove, the place that's found is now and then not the thinnest.
 - That a duty which could run steadily gets figures, and that a rejected one gets the right reason.
-  A few do end with "no steady balance was found".
+  A few do end with "no steady balance was found", most often with the load on the only groove.
 - Reading the command line and the job, and the rest of the report. Its tables are read back from the
   text, and compared with what was found.
