@@ -42,7 +42,7 @@ SPEC.md is a brief, so these were decided here. The owner may want them otherwis
 - Where several places would carry the load, the shaft takes the first that it reaches as it lifts
   off the wall, from where its load presses it.
 - Before a duty is said to run hotter than its table, its oil is warmed in steps of 2 C plus a
-  twentieth of its rise, in case it sheds its heat on the way.
+  twentieth of its rise, for as long as the shaft floats, in case it sheds its heat on the way.
 - The thinnest film is measured to the bore, even where it falls on a groove.
 - Viscosity between rows follows the ASTM D341 chart. Density and specific heat don't change with heat.
 - A broken film drags as a whole one would, and a groove doesn't drag.

@@ -111,12 +111,13 @@ fn Setup.guess_c(self, resolution: Resolution) -> F64 {
 }
 
 // A flow may fall off in hot oil, and then a search can leap the only stretch where it's enough. So
-// this warms the oil in small steps, until it sheds its heat or its table ends.
+// this warms the oil in small steps, until it sheds its heat, the shaft sinks or the table ends.
 fn Setup.warm_up_c(self, resolution: Resolution) -> F64 {
   var temperature_c = max(@oil.coldest_c(), @supply.temperature_c)
   while temperature_c < @oil.hottest_c() {
     trial = @try_at(temperature_c, resolution)
-    if trial.rest.outcome is :floats and @spare_cooling(trial) >= 0.0 { return temperature_c }
+    if trial.rest.outcome is not :floats { break }
+    if @spare_cooling(trial) >= 0.0 { return temperature_c }
     temperature_c += 2.0 + 0.05 * (temperature_c - @supply.temperature_c)
   }
 
