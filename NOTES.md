@@ -1,24 +1,9 @@
 # Notes
 
 ## Open questions
-SPEC.md is a brief, so these were decided here. The owner may want them otherwise.
-- **How thin is too thin?** The film has to be at least 4 times the sum of the two surfaces' Ra,
-  which is never less than the usual 3 times their combined RMS roughness. A job may set the factor.
-- **How are "thick" and "cool" weighed?** Both are limits, and the choice is the one with the most
-  room to spare against whichever of the two is nearer.
-- **Where does the heat go?** All of it leaves in the oil, and none through the housing. That errs
-  on the hot side, most of all for a slow bearing with little flow.
-- **Is there always an oil feed?** A bearing needs at least one groove or hole. One that only dips
-  in a bath, or is oiled by a ring, can be approximated by a groove at no pressure. With a cavitation
-  pressure below 0, such a bearing often draws in more at its ends than it loses. Nothing then cools
-  it, so it's rejected as hotter than its table goes.
-- **Should the pump's work count as heat?** Only friction does. The supply's pressure would add up
-  to 0.6 C for each 1,000 kPa, so a strong supply errs on the cool side.
-- **Should a second resting place count?** The shaft is judged where it stops as it lifts off. With a
-  light load it may also be able to rest over a groove, on a far thinner film, if a jolt or another
-  duty puts it there. Judging the thinnest of all would be safer, and slower.
-- **Should a shaft that would whirl be rejected?** It isn't checked. A light load on a film that never
-  breaks can whirl at any speed, and it shows as a thick film that's acceptable.
+- **What if the gap closes before the oil's table begins?** Oil that's fed colder than its table might
+  settle before then, but that can't be told without guessing its viscosity. The duty is rejected
+  either way, and the reason given is that the shaft would seize.
 
 ## Rules that must always hold
 1. The film's pressure is never below the cavitation pressure that I stated.
@@ -26,13 +11,30 @@ SPEC.md is a brief, so these were decided here. The owner may want them otherwis
 3. I'm only offered oils that I listed.
 4. An oil's viscosity is never guessed beyond the ends of its table.
 5. The figures that I'm shown are for a shaft that really floats there: the pressure carries the
-   load, the oil carries off the heat, and as much oil leaves as is fed.
+   load, the oil carries off the heat, and as much oil leaves as is fed. With a `shop`, they balance
+   at the warm clearance that the duty's own temperature gives.
 6. Every clearance that was tried inside an acceptable range is acceptable, and if anything that was
    tried is acceptable, I'm told.
+7. Every bore between the sizes that I'm given lies in the judged fit, and everything that was tried
+   from its start to the renewal limit is acceptable in every duty.
+8. If any fit is acceptable, I'm given one.
 
 ## Other rules
+- The film's thickness and the oil's temperature are both limits, and the choice is the one with the
+  most room to spare against whichever is nearer.
 - Room to spare is judged in the worst duty, by the film needed over the film found, and by the
   temperature rise over the rise allowed. A tie goes to the oil listed first, then the tighter fit.
+- The film has to be at least 4 times the sum of the two surfaces' Ra, unless the job sets another
+  factor. That's never less than the usual 3 times their combined RMS roughness.
+- All of the heat leaves in the oil, and none through the housing. That errs on the hot side, most of
+  all for a slow bearing with little flow.
+- Only friction makes heat. The supply's pressure would add up to 0.6 C for each 1,000 kPa, so a
+  strong supply errs on the cool side.
+- A bearing needs at least one groove or hole. One that only dips in a bath, or is oiled by a ring,
+  can be approximated by a groove at no pressure. With a cavitation pressure below 0, such a bearing
+  often draws in more at its ends than it loses, and is rejected as hotter than its table goes.
+- Whirl isn't checked. A light load on a film that never breaks can whirl at any speed, and it shows
+  as a thick film that's acceptable.
 - Nothing is said of the clearances between those that were tried. Both ends of a sweep are tried.
 - A duty is also rejected if its oil would settle outside the table, if its film would be turbulent
   (a Taylor number over 41.3), or if no steady balance is found. Oil may be fed colder than its table.
@@ -40,7 +42,8 @@ SPEC.md is a brief, so these were decided here. The owner may want them otherwis
   steady balance was found.
 - A film under a thousandth of the radial clearance counts as unable to carry the load.
 - Where several places would carry the load, the shaft takes the first that it reaches as it lifts
-  off the wall, from where its load presses it.
+  off the wall, from where its load presses it. Only that place is judged, though a jolt or another
+  duty might put a lightly loaded shaft over a groove, on a far thinner film.
 - Before a duty is said to run hotter than its table, its oil is warmed in steps of 2 C plus a
   twentieth of its rise, for as long as the shaft floats, in case it sheds its heat on the way.
 - The thinnest film is measured to the bore, even where it falls on a groove.
@@ -53,3 +56,21 @@ SPEC.md is a brief, so these were decided here. The owner may want them otherwis
   them, or the lowest pressure, past a limit that it meets, the limit is shown in its place.
 - A job is refused for an unknown field, two oils of one name, a shaft at rest, a groove as long as
   the bearing, a clearance over 2% of the diameter, or a number far outside any real machine's range.
+
+### With a `shop`
+- The diameter, and every clearance that's given or read, are cold. So is the 2% limit.
+- Shaft and sleeve take each duty's oil temperature. The warm clearance is the cold one, plus the
+  diameter in meters x (sleeve growth - shaft growth) x (oil temperature - shop temperature). The
+  figures and the turbulence check use it unrounded, and it's shown to the nearest tenth.
+- The shaft would seize if the warm clearance is under 1 um at the supply's temperature, or falls
+  under it before the oil settles or its table ends. That reason comes before any other.
+- A fit starts at a clearance of the sweep, may be cut looser by the tolerance, and then wears. It may
+  not end beyond the sweep. Only `bore` refuses a job that has no `shop`, or no room for a fit.
+- `bore` tries every oil at the sweep's clearances, and at each fit's loosest new and worn clearance.
+  A fit is acceptable if all that was tried from its start to its worn end is, and its room to spare
+  is that of its worst clearance.
+- Bores are rounded into the fit, to 0.001 mm, and an exact size isn't moved. So a tolerance of 1 um
+  may leave just one size.
+- A fit's film is shown rounded down to a tenth, and its oil up to a degree, but not past a limit.
+- The renewal limit is the loosest tried clearance that's reached from the fit, with its oil, without
+  meeting a rejected one.
