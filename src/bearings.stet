@@ -25,6 +25,12 @@ pub type Rpm = F64
 // The bore less the shaft's diameter, in micrometers, at the running temperature.
 pub type Clearance = Int where 1 <= it <= 1_000_000
 
+// In micrometers for each meter and degree.
+pub type Growth = F64 where 0.0 <= it <= 100.0
+
+pub type Tolerance = Int where it >= 1
+pub type Wear = Int where it >= 0
+
 // It's halfway along the bearing. `length_mm` is measured along the shaft.
 pub data Groove { center_deg: Degrees, arc_deg: Arc, length_mm: Millimeters }
 
@@ -48,9 +54,19 @@ pub data Supply {
 // `load_deg` is where the load presses the shaft.
 pub data Duty { name: Text, load_n: Newtons, speed_rpm: Rpm, load_deg: Degrees = 0.0 }
 
+// Sizes are measured at `temperature_c`. A bore may be cut looser than asked by the tolerance.
+pub data Shop {
+  temperature_c: Celsius = 20.0,
+  shaft_growth_um_m_k: Growth,
+  sleeve_growth_um_m_k: Growth,
+  tolerance_um: Tolerance,
+  wear_um: Wear = 0,
+}
+
 pub Bearing is Json
 pub Supply is Json
 pub Duty is Json
+pub Shop is Json
 
 pub fn Bearing.radius_m(self) -> F64 { @diameter_mm / 2000.0 }
 

@@ -1,6 +1,6 @@
 // The job file: one bearing, what it has to do, and the oils and clearances to choose from.
 import json { Json }
-import ./bearings { Bearing, Clearance, Duty, Supply }
+import ./bearings { Bearing, Clearance, Duty, Shop, Supply }
 import ./oils { Celsius, Oil }
 
 pub type Factor = F64 where 1.0 <= it <= 1000.0
@@ -23,6 +23,7 @@ pub data Job {
   clearances_um: Sweep?,
   duties: Duties,
   oils: Oils,
+  shop: Shop?,
 }
   where supply.temperature_c < limits.max_temperature_c,
     "limits.max_temperature_c must be above supply.temperature_c"

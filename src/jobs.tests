@@ -1,4 +1,5 @@
 const example: [u8] = embed "../examples/pump.json"
+const stainless: [u8] = embed "../examples/stainless.json"
 
 test "the example reads, with its defaults" {
   job = parse(example)
@@ -6,6 +7,11 @@ test "the example reads, with its defaults" {
   expect job.oils.map(oil => oil.density_kg_m3) == [860.0, 870.0, 875.0]
   expect job.sweep().clearances().size == 25
   expect job.is_thin_film(2000) and not job.is_thin_film(2001)
+}
+
+fn refusal(source: [u8]) -> Text {
+  _ = parse(source) catch e { return "{e}" }
+  "accepted"
 }
 
 table Mistake   | right: Str                | wrong: Str                      | message: Str {
@@ -26,14 +32,37 @@ table Mistake   | right: Str                | wrong: Str                      | 
 
 test "a mistake in a job is refused, and named" {
   mistake = each(Mistake.all)
-  message = {
-    _ = parse(example.replace(mistake.right, mistake.wrong))
-    "accepted"
-  } catch e {
-    "{e}"
-  }
+  expect refusal(example.replace(mistake.right, mistake.wrong)).contains(mistake.message)
+}
 
-  expect message.contains(mistake.message)
+test "a shop reads, with its defaults" {
+  expect parse(example).shop is none
+  expect parse(stainless.replace(",\n    \"wear_um\": 60", "")).shop == Shop {
+    temperature_c: 20.0,
+    shaft_growth_um_m_k: 17.0,
+    sleeve_growth_um_m_k: 10.5,
+    tolerance_um: 30,
+    wear_um: 0,
+  }
+}
+
+table ShopMistake | right: Str                      | wrong: Str              | named: Str {
+  no_shaft        | `"shaft_growth_um_m_k": 17,`    | ""                      | "shaft_growth_um_m_k"
+  no_sleeve       | `"sleeve_growth_um_m_k": 10.5,` | ""                      | "sleeve_growth_um_m_k"
+  no_tolerance    | `"tolerance_um": 30,`           | ""                      | "tolerance_um"
+  shrinking       | `_k": 17`                       | `_k": -0.1`             | "shop.shaft_growth_um_m_k"
+  swelling        | `_k": 10.5`                     | `_k": 100.1`            | "shop.sleeve_growth_um_m_k"
+  exact           | `"tolerance_um": 30`            | `"tolerance_um": 0`     | "shop.tolerance_um"
+  part_tolerance  | `"tolerance_um": 30`            | `"tolerance_um": 2.5`   | "shop.tolerance_um"
+  healing         | `"wear_um": 60`                 | `"wear_um": -1`         | "shop.wear_um"
+  part_wear       | `"wear_um": 60`                 | `"wear_um": 0.5`        | "shop.wear_um"
+  frozen          | `"wear_um": 60`                 | `"temperature_c": -300` | "shop.temperature_c"
+  misspelled      | `"wear_um"`                     | `"wear_mm"`             | "wear_mm"
+}
+
+test "a bad or missing value in a shop is refused, and named" {
+  mistake = each(ShopMistake.all)
+  expect refusal(stainless.replace(mistake.right, mistake.wrong)).contains(mistake.named)
 }
 
 test "a job needs a duty, an oil and a groove" {
@@ -42,14 +71,7 @@ test "a job needs a duty, an oil and a groove" {
   (before, some(rest)) = text.cut_text("\"{name}\": [") else panic("it has that list")
   closing = if name == "grooves" { "\n    ]" } else { "\n  ]" }
   (_, some(after)) = rest.cut_text(closing) else panic("the list ends")
-  message = {
-    _ = parse("{before}\"{name}\": []{after}")
-    "accepted"
-  } catch e {
-    "{e}"
-  }
-
-  expect message.contains("needs a")
+  expect refusal("{before}\"{name}\": []{after}").contains("needs a")
 }
 
 test "a sweep tries both of its ends" {
