@@ -22,7 +22,8 @@ pub type Rpm = F64
   where 0.001 <= it.abs() <= 1e6,
     "must be from 0.001 to 1000000 either way, as a shaft at rest has no film"
 
-// The bore less the shaft's diameter, in micrometers, at the running temperature.
+// The bore less the shaft's diameter, in micrometers. It's cold if the job has a shop, and
+// otherwise at the running temperature.
 pub type Clearance = Int where 1 <= it <= 1_000_000
 
 // In micrometers for each meter and degree.
@@ -85,4 +86,11 @@ pub fn Bearing.sleeve(self, duty: Duty) -> grid.Sleeve {
   })
 
   grid.Sleeve { half_length: @length_mm / @diameter_mm, grooves }
+}
+
+// How much looser than in the shop a bearing is at this temperature. It's negative if it's tighter.
+pub fn Shop.loosening_um(self, diameter_mm: F64, temperature_c: F64) -> F64 {
+  // Dividing last keeps round numbers exact.
+  diameter_mm * (@sleeve_growth_um_m_k - @shaft_growth_um_m_k) * (temperature_c - @temperature_c)
+    / 1000.0
 }

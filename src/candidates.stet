@@ -30,6 +30,7 @@ pub spec fn Candidate.is_run_in_every_duty(self, job: Job, resolution: Resolutio
       oil: job.oils[@oil],
       clearance_um: @clearance_um,
       duty,
+      shop: job.shop,
     }
 
     identical(@runs[at], asked.run(resolution))
@@ -37,7 +38,14 @@ pub spec fn Candidate.is_run_in_every_duty(self, job: Job, resolution: Resolutio
 }
 
 fn setup(job: Job, oil: Size, clearance_um: Clearance, duty: Duty) -> Setup {
-  Setup { bearing: job.bearing, supply: job.supply, oil: job.oils[oil], clearance_um, duty }
+  Setup {
+    bearing: job.bearing,
+    supply: job.supply,
+    oil: job.oils[oil],
+    clearance_um,
+    duty,
+    shop: job.shop,
+  }
 }
 
 pub fn needed_film_um(job: Job) -> F64 {

@@ -1,9 +1,10 @@
 // Finds how a bearing runs in one duty: the temperature at which the oil carries off the heat of
 // its own friction, and the film that it makes there.
 //
-// The whole film has one temperature, which is that of the oil that leaves.
+// The whole film has one temperature, which is that of the oil that leaves. The shaft and the
+// sleeve take it too, so if the clearance was measured cold, each temperature has its own gap.
 import math { tau }
-import ./bearings { Bearing, Clearance, Duty, Supply }
+import ./bearings { Bearing, Clearance, Duty, Shop, Supply }
 import ./film { Film, Force, Pressures }
 import ./grid { Resolution }
 import ./oils { Oil }
@@ -16,9 +17,20 @@ const rough = Resolution { around: 24, along: 3 }
 // Taylor's number, above which the oil forms vortices and the Reynolds equation no longer holds.
 const laminar_limit = 41.3
 
-pub data Setup { bearing: Bearing, supply: Supply, oil: Oil, clearance_um: Clearance, duty: Duty }
+// With less of a warm clearance than this, the shaft seizes.
+const tightest_um = 1.0
+
+pub data Setup {
+  bearing: Bearing,
+  supply: Supply,
+  oil: Oil,
+  clearance_um: Clearance,
+  duty: Duty,
+  shop: Shop?,
+}
 
 pub data Figures {
+  warm_clearance_um: F64,
   film_um: F64,   // the thinnest
   film_deg: F64,  // where that is
   eccentricity: F64,
@@ -37,6 +49,7 @@ pub table Trouble | message: Str {
   above_table     | "the oil would run hotter than its table goes"
   below_table     | "the oil would run colder than its table goes"
   turbulent       | "the film would be turbulent"
+  seizes          | "the shaft would seize"
   unsettled       | "no steady balance was found"
 }
 
@@ -54,21 +67,34 @@ pub fn Setup.run(self, resolution: Resolution = grid.standard) -> Run {
 
   claim if result is :steady(figures) { @floats_as_shown(figures, resolution) }
   claim if result is :steady(figures) { @sheds_its_heat(figures) }
-  claim if result is :steady(figures) { @taylor_number(figures.viscosity_cst) <= 41.3 }
+  claim if result is :steady(figures) {
+    @taylor_number(figures.temperature_c, figures.viscosity_cst) <= 41.3
+  }
+
   claim if result is :troubled(:below_table) { @supply.temperature_c < @oil.coldest_c() }
 
+  // A shaft is never shown running with its gap closed, and seizes only if the gap does close.
+  claim if result is :steady(figures) { figures.warm_clearance_um >= 1.0 }
+  claim if @stated_clearance_um(@supply.temperature_c) < 1.0 { result is :troubled(:seizes) }
+  claim if @shop is none { result is not :troubled(:seizes) }
+
+  if @seizes_at(@supply.temperature_c) { return :troubled(:seizes) }
   if @supply.temperature_c > @oil.hottest_c() { return :troubled(:above_table) }
+  if @seizes_at(@lowest_c()) { return :troubled(:seizes) }
   guess_c = @guess_c(resolution) catch film.Unsettled(_) { @usual_c() }
   (outcome, trial) = @balance_heat(resolution, guess_c) catch film.Unsettled(_) {
     return :troubled(:unsettled)
   }
+
+  reached_c = if outcome is :above { @oil.hottest_c() } else { trial.temperature_c }
+  if @seizes_at(reached_c) { return :troubled(:seizes) }
 
   is_fed_colder = @supply.temperature_c < @oil.coldest_c()
   if trouble(outcome, trial.rest.outcome, is_fed_colder) is some(reason) {
     return :troubled(reason)
   }
 
-  if not @is_laminar(trial.viscosity_cst) { return :troubled(:turbulent) }
+  if not @is_laminar(trial.temperature_c, trial.viscosity_cst) { return :troubled(:turbulent) }
   if not keeps_its_oil(trial.rest.film) { return :troubled(:unsettled) }
   :steady(@figures(trial))
 }
@@ -102,6 +128,26 @@ spec fn Setup.allows(self, trial: Trial) -> Bool {
     and trial.rest.film.is_never_below(@supply.cavitation_kpa * 1000.0)
 }
 
+fn Setup.warm_clearance_um(self, temperature_c: F64) -> F64 {
+  shop = @shop else return F64(@clearance_um)
+  F64(@clearance_um) + shop.loosening_um(@bearing.diameter_mm, temperature_c)
+}
+
+fn Setup.seizes_at(self, temperature_c: F64) -> Bool {
+  @warm_clearance_um(temperature_c) < tightest_um
+}
+
+fn Setup.lowest_c(self) -> F64 { max(@oil.coldest_c(), @supply.temperature_c) }
+
+// Where the table ends, or where the shaft seizes if that comes first.
+fn Setup.highest_c(self) -> F64 {
+  (low, high) = (@lowest_c(), @oil.hottest_c())
+  if not @seizes_at(high) { return high }
+  widest_um = @warm_clearance_um(low)
+  share = (widest_um - tightest_um) / (widest_um - @warm_clearance_um(high))
+  min(low + share * (high - low), high)
+}
+
 fn Setup.usual_c(self) -> F64 { @supply.temperature_c + 15.0 }
 
 // A temperature near the balance.
@@ -113,15 +159,15 @@ fn Setup.guess_c(self, resolution: Resolution) -> F64 {
 // A flow may fall off in hot oil, and then a search can leap the only stretch where it's enough. So
 // this warms the oil in small steps, until it sheds its heat, the shaft sinks or the table ends.
 fn Setup.warm_up_c(self, resolution: Resolution) -> F64 {
-  var temperature_c = max(@oil.coldest_c(), @supply.temperature_c)
-  while temperature_c < @oil.hottest_c() {
+  var temperature_c = @lowest_c()
+  while temperature_c < @highest_c() {
     trial = @try_at(temperature_c, resolution)
     if trial.rest.outcome is not :floats { break }
     if @spare_cooling(trial) >= 0.0 { return temperature_c }
     temperature_c += 2.0 + 0.05 * (temperature_c - @supply.temperature_c)
   }
 
-  @oil.hottest_c()
+  @highest_c()
 }
 
 // The search stays inside the oil's table, so a balance beyond it is never estimated.
@@ -133,8 +179,7 @@ fn Setup.balance_heat(self, resolution: Resolution, guess_c: F64) -> (roots.Outc
 
   claim if succeeds and result.0 is :found { @spare_cooling(result.1).abs() <= 1e-3 }
 
-  low = max(@oil.coldest_c(), @supply.temperature_c)
-  temperatures = Search { low, high: @oil.hottest_c(), tolerance: 1e-3 }
+  temperatures = Search { low: @lowest_c(), high: @highest_c(), tolerance: 1e-3 }
   slope = 0.02 + 1.0 / (guess_c - @supply.temperature_c + 1.0)
   var latest: Trial? = none
   outcome = temperatures.run(guess_c, slope, temperature_c => {
@@ -166,15 +211,16 @@ fn Setup.try_at(self, temperature_c: F64, resolution: Resolution) -> Trial {
   viscosity_cst = @oil.cst_at(temperature_c) else panic("the search stays inside the table")
   pascal_seconds = viscosity_cst * 1e-6 * @oil.density_kg_m3
   radius = @bearing.radius_m()
+  gap = @gap_m(temperature_c)
   given = Pressures {
-    unit: 6.0 * pascal_seconds * @radians_per_s() * (radius / @gap_m()).powi(2),
+    unit: 6.0 * pascal_seconds * @radians_per_s() * (radius / gap).powi(2),
     supply: @supply.pressure_kpa * 1000.0,
     cavitation: @supply.cavitation_kpa * 1000.0,
   }
 
   load = Force.toward(@duty.to_film_angle(@duty.load_deg), @duty.load_n / radius.powi(2))
   rest = shaft.find_rest(@bearing.sleeve(@duty), load, given, resolution)
-  volume = radius.powi(2) * @gap_m()
+  volume = radius.powi(2) * gap
   torque_nm = rest.film.torque() * volume
   flow_m3_s = rest.film.end_flow * @radians_per_s() * volume / 2.0
   Trial { temperature_c, viscosity_cst, rest, torque_nm, flow_l_min: flow_m3_s * 60_000.0 }
@@ -187,7 +233,8 @@ fn Setup.figures(self, trial: Trial) -> Figures {
   position = trial.rest.film.position
   pressures = trial.rest.film.pressures
   Figures {
-    film_um: @gap_m() * 1e6 * (1.0 - position.eccentricity),
+    warm_clearance_um: @warm_clearance_um(trial.temperature_c),
+    film_um: @gap_m(trial.temperature_c) * 1e6 * (1.0 - position.eccentricity),
     film_deg: @duty.from_film_angle(position.angle),
     eccentricity: position.eccentricity,
     temperature_c: trial.temperature_c,
@@ -200,20 +247,27 @@ fn Setup.figures(self, trial: Trial) -> Figures {
   }
 }
 
-fn Setup.is_laminar(self, viscosity_cst: F64) -> Bool {
-  claim result == (@taylor_number(viscosity_cst) <= 41.3)
+fn Setup.is_laminar(self, temperature_c: F64, viscosity_cst: F64) -> Bool {
+  claim result == (@taylor_number(temperature_c, viscosity_cst) <= 41.3)
 
-  reynolds = @radians_per_s() * @bearing.radius_m() * @gap_m() / (viscosity_cst * 1e-6)
-  reynolds * (@gap_m() / @bearing.radius_m()).sqrt() <= laminar_limit
+  gap = @gap_m(temperature_c)
+  reynolds = @radians_per_s() * @bearing.radius_m() * gap / (viscosity_cst * 1e-6)
+  reynolds * (gap / @bearing.radius_m()).sqrt() <= laminar_limit
 }
 
 fn Setup.radians_per_s(self) -> F64 { @duty.speed_rpm.abs() * tau / 60.0 }
 
 // The gap around a centered shaft, which is half of the clearance.
-fn Setup.gap_m(self) -> F64 { F64(@clearance_um) * 0.5e-6 }
+fn Setup.gap_m(self, temperature_c: F64) -> F64 { @warm_clearance_um(temperature_c) * 0.5e-6 }
 
 // The spec functions below work everything out again from the job's numbers, and share no helper or
 // tolerance with this module's code, so that a slip there fails the proof.
+
+spec fn Setup.stated_clearance_um(self, oil_c: F64) -> F64 {
+  shop = @shop else return F64(@clearance_um)
+  growth = shop.sleeve_growth_um_m_k - shop.shaft_growth_um_m_k
+  F64(@clearance_um) + @bearing.diameter_mm * growth * (oil_c - shop.temperature_c) / 1000.0
+}
 
 spec fn Setup.stated_load(self) -> Force {
   angle = @duty.load_deg.to_radians() * @duty.speed_rpm.sign()
@@ -221,10 +275,10 @@ spec fn Setup.stated_load(self) -> Force {
   Force { x: size * angle.cos(), y: size * angle.sin() }
 }
 
-spec fn Setup.stated_pressures(self, viscosity_cst: F64) -> Pressures {
+spec fn Setup.stated_pressures(self, temperature_c: F64, viscosity_cst: F64) -> Pressures {
   pascal_seconds = viscosity_cst * 1e-6 * @oil.density_kg_m3
   speed = @duty.speed_rpm.abs() * tau / 60.0
-  radius_over_gap = @bearing.diameter_mm / 2000.0 / (F64(@clearance_um) * 0.5e-6)
+  radius_over_gap = @bearing.diameter_mm / 2000.0 / (@stated_clearance_um(temperature_c) * 0.5e-6)
   Pressures {
     unit: 6.0 * pascal_seconds * speed * radius_over_gap.powi(2),
     supply: @supply.pressure_kpa * 1000.0,
@@ -232,10 +286,10 @@ spec fn Setup.stated_pressures(self, viscosity_cst: F64) -> Pressures {
   }
 }
 
-// The figures are those of a film that's solved at their own viscosity. It carries the duty's load,
-// and loses as much oil as it's fed.
+// The figures are those of a film that's solved at their own viscosity and warm clearance. It
+// carries the duty's load, and loses as much oil as it's fed.
 spec fn Setup.floats_as_shown(self, figures: Figures, resolution: Resolution) -> Bool {
-  given = @stated_pressures(figures.viscosity_cst)
+  given = @stated_pressures(figures.temperature_c, figures.viscosity_cst)
   shaft.find_rest(@bearing.sleeve(@duty), @stated_load(), given, resolution) returns rest
     and shaft.is_in_balance(rest.film, @stated_load())
     and rest.film.position.eccentricity <= 0.999
@@ -245,10 +299,11 @@ spec fn Setup.floats_as_shown(self, figures: Figures, resolution: Resolution) ->
 }
 
 spec fn Setup.shows(self, figures: Figures, oil: Film) -> Bool {
-  gap_m = F64(@clearance_um) * 0.5e-6
+  gap_m = @stated_clearance_um(figures.temperature_c) * 0.5e-6
   volume = (@bearing.diameter_mm / 2000.0).powi(2) * gap_m
   speed = @duty.speed_rpm.abs() * tau / 60.0
-  identical(figures.eccentricity, oil.position.eccentricity)
+  identical(figures.warm_clearance_um, @stated_clearance_um(figures.temperature_c))
+    and identical(figures.eccentricity, oil.position.eccentricity)
     and identical(figures.film_um, gap_m * 1e6 * (1.0 - oil.position.eccentricity))
     and identical(figures.torque_nm, oil.torque() * volume)
     and identical(figures.friction_w, figures.torque_nm * speed)
@@ -266,9 +321,9 @@ spec fn Setup.sheds_its_heat(self, figures: Figures) -> Bool {
   ((carried_w - figures.friction_w) / scale_w).abs() <= 1e-3
 }
 
-spec fn Setup.taylor_number(self, viscosity_cst: F64) -> F64 {
+spec fn Setup.taylor_number(self, temperature_c: F64, viscosity_cst: F64) -> F64 {
   radius_m = @bearing.diameter_mm / 2000.0
-  gap_m = F64(@clearance_um) * 0.5e-6
+  gap_m = @stated_clearance_um(temperature_c) * 0.5e-6
   surface_speed = @duty.speed_rpm.abs() * tau / 60.0 * radius_m
   surface_speed * gap_m / (viscosity_cst * 1e-6) * (gap_m / radius_m).sqrt()
 }

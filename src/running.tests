@@ -25,6 +25,7 @@ fn pump() -> Setup {
     oil: oil_between((40.0, 46.0), (100.0, 6.8)),
     clearance_um: 150,
     duty: Duty { name: "full", load_n: 20_000.0, speed_rpm: 1500.0 },
+    shop: none,
   }
 }
 
@@ -111,6 +112,7 @@ test "any job that can be read has sound figures or a reason, however odd its nu
   cst: oils.Centistokes,
   clearance_um: Clearance,
   duty: Duty,
+  shop: Shop?,
 ) {
   set_time_limit(120s)
   if length_mm == groove.length_mm { return }
@@ -122,8 +124,9 @@ test "any job that can be read has sound figures or a reason, however odd its nu
   }
 
   oil = oil_between((-100.0, cst), (1000.0, 0.5))
-  :steady(figures) = Setup { bearing, supply, oil, clearance_um, duty }.run(rough) else return
-  expect 0.0 < figures.film_um <= F64(clearance_um) / 2.0 * (1.0 + 1e-12)
+  :steady(figures) = Setup { bearing, supply, oil, clearance_um, duty, shop }.run(rough) else return
+  expect shop is not none or figures.warm_clearance_um == F64(clearance_um)
+  expect 0.0 < figures.film_um <= figures.warm_clearance_um / 2.0 * (1.0 + 1e-12)
   expect figures.temperature_c >= supply.temperature_c
   expect figures.flow_l_min > 0.0 and figures.friction_w.is_finite() and figures.peak_pa.is_finite()
 }
@@ -244,7 +247,7 @@ test "turbulence is judged at the running temperature" {
   var setup = pump()
   setup.clearance_um = 250
   setup.duty.speed_rpm = 17_669.0
-  expect setup.is_laminar(14.01) and not setup.is_laminar(13.99)
+  expect setup.is_laminar(60.0, 14.01) and not setup.is_laminar(60.0, 13.99)
   expect setup.balance_heat(rough, 60.0).1.viscosity_cst < 13.9
   expect setup.run(rough) == :troubled(:turbulent)
 }
@@ -280,6 +283,7 @@ test "an ordinary bearing that's fed from above always has figures" (
       load_n: between(0.2, 3.0, load) * diameter_mm * length_mm,  // from megapascals
       speed_rpm: if is_reversed { -rpm } else { rpm },
     },
+    shop: none,
   }
 
   expect setup.run(rough) is :steady(_)
@@ -335,4 +339,78 @@ test "a duty gets the first balance that a plain warm-up reaches, however far it
   } else {
     expect setup.run(rough) is :steady(figures) and figures.temperature_c.is_near(warm_c - 1.0, 1.1)
   }
+}
+
+// The pump, measured at 20 C. It's 100 mm across, so a growth of 10 is 1 um for each degree.
+fn cut_cold(clearance_um: Clearance, shaft_growth: F64, sleeve_growth: F64) -> Setup {
+  shop = Shop {
+    shaft_growth_um_m_k: shaft_growth,
+    sleeve_growth_um_m_k: sleeve_growth,
+    tolerance_um: 1,
+  }
+
+  Setup { ..pump(), clearance_um, shop }
+}
+
+test "a shaft and a sleeve that grow alike run as they would with no shop" {
+  clearance_um = each(1, 40, 150)
+  expect cut_cold(clearance_um, 11.5, 11.5).run(rough)
+    == Setup { ..pump(), clearance_um }.run(rough)
+}
+
+test "a bearing that's cut cold runs between the two whole clearances around its warm one" {
+  sleeve_growth = each(10.0, 30.0)
+  figures = steady(cut_cold(150, 20.0, sleeve_growth))
+  warm_um = 150.0 + 0.1 * (sleeve_growth - 20.0) * (figures.temperature_c - 20.0)
+  expect figures.warm_clearance_um.is_near(warm_um, 1e-9)
+  expect figures.film_um.is_near(warm_um / 2.0 * (1.0 - figures.eccentricity), 1e-9)
+
+  whole_um = warm_um.floor().to_int() else panic("it's small")
+  tighter = steady(Setup { ..pump(), clearance_um: whole_um })
+  looser = steady(Setup { ..pump(), clearance_um: whole_um + 1 })
+  expect looser.temperature_c - 0.03 < figures.temperature_c < tighter.temperature_c + 0.03
+  expect tighter.flow_l_min < figures.flow_l_min < looser.flow_l_min
+}
+
+// Oil at 0 C takes 20 um from this gap, though it would open again as it warmed.
+test "a shaft seizes if its gap is under 1 um at the supply's temperature" {
+  var setup = cut_cold(20, 10.0, 20.0)
+  setup.supply.temperature_c = 0.0
+  expect setup.run(rough) == :troubled(:seizes)
+  setup.clearance_um = 21
+  expect setup.run(rough) is :steady(_)
+}
+
+// This gap is down to 1 um at 79 C, and no oil settles in it before then.
+test "a shaft seizes if its gap closes before the table ends" {
+  var setup = cut_cold(60, 20.0, 10.0)
+  setup.oil = oil_between((40.0, 46.0), (79.1, 11.4))
+  expect setup.run(rough) == :troubled(:seizes)
+  setup.oil = oil_between((40.0, 46.0), (each(44.0, 78.9), 11.4))
+  expect setup.run(rough) == :troubled(:above_table)
+  setup.oil = oil_between((each(79.0, 80.0), 11.1), (100.0, 6.8))
+  expect setup.run(rough) == :troubled(:seizes)
+}
+
+test "a gap that would close inside the table is no trouble if the oil settles first" {
+  var setup = cut_cold(60, 20.0, 10.0)
+  setup.duty.speed_rpm = 20.0
+  expect steady(setup).temperature_c < 55.0
+}
+
+// As in the test of the Taylor number above, which a warm clearance of 1,000 um just meets.
+test "turbulence is judged at the warm clearance" {
+  var setup = cut_cold(each(750, 1250), 0.0, 0.0)
+  setup.shop = Shop {
+    temperature_c: if setup.clearance_um == 750 { 20.0 } else { 70.0 },
+    shaft_growth_um_m_k: 0.0,
+    sleeve_growth_um_m_k: 100.0,
+    tolerance_um: 1,
+  }
+
+  setup.oil = oil_between((0.0, 5.0), (200.0, 5.0))
+  setup.duty = Duty { name: "light", load_n: 100.0, speed_rpm: 785.0 }
+  expect setup.run(rough) is :steady(_)
+  setup.duty.speed_rpm = 790.0
+  expect setup.run(rough) == :troubled(:turbulent)
 }

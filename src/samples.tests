@@ -11,6 +11,7 @@ pub fn pump() -> Job {
 
 pub fn run_with(film_um: F64, temperature_c: F64) -> Run {
   :steady(Figures {
+    warm_clearance_um: 99.96,
     film_um,
     film_deg: 40.0,
     eccentricity: 0.5,
