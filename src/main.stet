@@ -15,8 +15,9 @@ type Command =
   | solve(job: cli.FileOrDash, Pick)  // show how one oil and clearance run in each duty
 
 data Pick {
-  oil: Text,             // the name of one of the job's oils
-  clearance: Clearance,  // the bore less the shaft's diameter, in micrometers
+  oil: Text,  // the name of one of the job's oils
+  // the bore less the shaft's diameter, in micrometers (cold, if the job has a shop)
+  clearance: Clearance,
 }
 
 Command is cli.Cli

@@ -1,4 +1,5 @@
 // These tests run the real main on a simulated machine.
+import json
 import server/scenarios { CommandResult, run_command }
 import ./samples { pump_json }
 
@@ -129,4 +130,111 @@ test "the lowest pressure isn't shown below a cavitation pressure that has many 
     expect run_command("solve job.json --oil 'VG 46' --clearance 140").stdout
       .ends_with("lowest pressure (kPa)   -13.7896   -13.7896\n")
   })
+}
+
+// The pump, with this sweep and this shop.
+fn cut_cold(from: Int, to: Int, step: Int, shop: Str) -> Text {
+  pump_between(from, to, step).replace(`"duties"`, "\"shop\": \{{shop}}, \"duties\"")
+}
+
+const stainless_in_iron = `"shaft_growth_um_m_k": 17, "sleeve_growth_um_m_k": 10.5`
+const steel_in_steel = `"shaft_growth_um_m_k": 11.5, "sleeve_growth_um_m_k": 11.5`
+const steel_in_aluminum = `"shaft_growth_um_m_k": 11.5, "sleeve_growth_um_m_k": 23`
+
+// Leaves the job just this one of its oils.
+fn with_only(oil: Size, job: Str) -> Text {
+  var parsed = jobs.parse(job) catch _ { panic("the job reads") }
+  parsed.oils = [parsed.oils[oil]]
+  json.encode(parsed)
+}
+
+test "solve says that clearances are cold, and shows the warm ones" with scenarios {
+  with_job(cut_cold(60, 300, 10, "{steel_in_steel}, \"tolerance_um\": 20"), () => {
+    expect run_command("solve job.json --oil 'VG 68' --clearance 230") == CommandResult {
+      stdout: """
+        VG 68 with a clearance of 230 um is acceptable.
+        Every duty needs a film of at least 4.80 um, and oil of at most 75 C.
+        Clearances are cold, as measured at 20 C.
+
+                               slow roll  full load
+        warm clearance (um)        230.0      230.0
+        thinnest film (um)          8.08      31.64
+          found at (deg)              21         53
+        eccentricity ratio         0.930      0.725
+        oil temperature (C)         46.5       62.4
+        viscosity (cSt)             50.1       26.3
+        friction (W)                19.1       1805
+        friction torque (N m)       1.22       5.74
+        oil flow (L/min)           0.455       3.57
+        peak pressure (kPa)         7258       7250
+        lowest pressure (kPa)          0          0
+
+        """,
+    }
+  })
+}
+
+test "a clearance that's acceptable warm runs at 89 C when it's cut cold" with scenarios {
+  with_job(cut_cold(60, 300, 10, "{stainless_in_iron}, \"tolerance_um\": 20"), () => {
+    lines = run_command("solve job.json --oil 'VG 68' --clearance 140").stdout
+      .lines()
+      .map(line => copy line)
+    expect lines[1] == "  In full load, the oil is too hot."
+    expect lines.has("warm clearance (um)        119.8       95.1")
+    expect lines.has("oil temperature (C)         51.1       89.2")
+  })
+}
+
+test "solve rejects a shaft that would seize, as it warms or in cold oil" with scenarios {
+  (metals, supply_c, clearance) = each((stainless_in_iron, 45, 40), (steel_in_aluminum, -10, 35))
+  job = cut_cold(60, 300, 10, "{metals}, \"tolerance_um\": 20")
+    .replace(`"temperature_c": 45`, "\"temperature_c\": {supply_c}")
+    .replace(`{ "name": "slow roll", "load_n": 12000, "speed_rpm": 150 },`, "")
+
+  with_job(job, () => {
+    expect run_command("solve job.json --oil 'VG 68' --clearance {clearance}") == CommandResult {
+      exit_code: 1,
+      stdout: """
+        VG 68 with a clearance of {clearance} um is rejected.
+          In full load, the shaft would seize.
+        Every duty needs a film of at least 4.80 um, and oil of at most 75 C.
+        Clearances are cold, as measured at 20 C.
+
+                               full load
+        warm clearance (um)            -
+        thinnest film (um)             -
+          found at (deg)               -
+        eccentricity ratio             -
+        oil temperature (C)            -
+        viscosity (cSt)                -
+        friction (W)                   -
+        friction torque (N m)          -
+        oil flow (L/min)               -
+        peak pressure (kPa)            -
+        lowest pressure (kPa)          -
+
+        """,
+    }
+  })
+}
+
+test "choose judges cold clearances" with scenarios {
+  set_time_limit(120s)
+  with_job(
+    with_only(2, cut_cold(140, 160, 10, "{stainless_in_iron}, \"tolerance_um\": 10")),
+    () => {
+      expect run_command("choose job.json") == CommandResult {
+        exit_code: 1,
+        stdout: """
+          No listed oil is acceptable at any clearance that was tried.
+          Every duty needs a film of at least 4.80 um, and oil of at most 75 C.
+          Clearances are cold, as measured at 20 C.
+
+          oil    clearance (um)  verdict
+          VG 68  140 to 160      the oil is too hot (full load)
+
+          """,
+      }
+    },
+  )
 }

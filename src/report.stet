@@ -8,6 +8,7 @@ import ./rounding { written }
 import ./running { Figures }
 
 table Row      | label: Str {
+  clearance    | "warm clearance (um)"
   film         | "thinnest film (um)"
   film_angle   | "  found at (deg)"
   eccentricity | "eccentricity ratio"
@@ -22,6 +23,7 @@ table Row      | label: Str {
 
 fn Row.cell(self, job: Job, figures: Figures) -> Text {
   match self {
+    :clearance => figures.warm_clearance_um.to_fixed(1)
     :film => written(rounding.film_um(figures.film_um, least_film_um(job)), 2)
     :film_angle => figures.film_deg.round().floor_mod(360.0).to_fixed(0)
     :eccentricity => figures.eccentricity.to_fixed(3)
@@ -59,13 +61,16 @@ fn least_film_um(job: Job) -> F64 { candidates.needed_film_um(job).round_to(9) }
 
 fn limits(job: Job) -> Text {
   film = written(least_film_um(job), 2)
-  "Every duty needs a film of at least {film} um, and oil of at most {job.limits.max_temperature_c} C.\n"
+  text = "Every duty needs a film of at least {film} um, and oil of at most {job.limits.max_temperature_c} C.\n"
+  shop = job.shop else return text
+  "{text}Clearances are cold, as measured at {written(shop.temperature_c, 0)} C.\n"
 }
 
 // A column for each duty.
 fn figures_table(job: Job, candidate: Candidate) -> Text {
   var rows: List<List<Text>> = [[""] + job.duties.map(duty => duty.name)]
   for row in Row.all {
+    if row is :clearance and job.shop is none { continue }
     var cells: List<Text> = [row.label]
     for run in candidate.runs {
       cells.push(if run is :steady(figures) { row.cell(job, figures) } else { "-" })
