@@ -62,6 +62,8 @@
 - Shaft and sleeve take each duty's oil temperature. The warm clearance is the cold one, plus the
   diameter in meters x (sleeve growth - shaft growth) x (oil temperature - shop temperature). The
   figures and the turbulence check use it unrounded, and it's shown to the nearest tenth.
+- A gap that closes may balance at two temperatures. The duty gets the first that it reaches as it
+  warms, in steps that take from a two-hundredth to an eighth of the gap.
 - The shaft would seize if the warm clearance is under 1 um at the supply's temperature, or falls
   under it before the oil settles or its table ends. That reason comes before any other.
 - A fit starts at a clearance of the sweep, may be cut looser by the tolerance, and then wears. It may

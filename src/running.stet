@@ -137,6 +137,9 @@ fn Setup.seizes_at(self, temperature_c: F64) -> Bool {
   @warm_clearance_um(temperature_c) < tightest_um
 }
 
+// How much of the gap is lost for each degree that the oil warms. It's negative if the gap opens.
+fn Setup.closing_um_per_c(self) -> F64 { @warm_clearance_um(0.0) - @warm_clearance_um(1.0) }
+
 fn Setup.lowest_c(self) -> F64 { max(@oil.coldest_c(), @supply.temperature_c) }
 
 // Where the table ends, or where the shaft seizes if that comes first.
@@ -152,6 +155,7 @@ fn Setup.usual_c(self) -> F64 { @supply.temperature_c + 15.0 }
 
 // A temperature near the balance.
 fn Setup.guess_c(self, resolution: Resolution) -> F64 {
+  if @closing_um_per_c() > 0.0 { return @close_up_c(resolution) }
   (outcome, trial) = @balance_heat(rough, @usual_c())
   if outcome is :above { @warm_up_c(resolution) } else { trial.temperature_c }
 }
@@ -160,15 +164,32 @@ fn Setup.guess_c(self, resolution: Resolution) -> F64 {
 // this warms the oil in small steps, until it sheds its heat, the shaft sinks or the table ends.
 fn Setup.warm_up_c(self, resolution: Resolution) -> F64 {
   var temperature_c = @lowest_c()
-  while temperature_c < @highest_c() {
+  while temperature_c < @oil.hottest_c() {
     trial = @try_at(temperature_c, resolution)
     if trial.rest.outcome is not :floats { break }
     if @spare_cooling(trial) >= 0.0 { return temperature_c }
-    temperature_c += 2.0 + 0.05 * (temperature_c - @supply.temperature_c)
+    temperature_c += @warming_step_c(temperature_c)
+  }
+
+  @oil.hottest_c()
+}
+
+// A gap that closes chokes the flow, so the stretch where it's enough may be a very short one. Each
+// step takes just a small share of the gap, and a smaller one when the heat all but balances. This
+// goes on with a shaft that has sunk, which a tighter gap may lift.
+fn Setup.close_up_c(self, resolution: Resolution) -> F64 {
+  var temperature_c = @lowest_c()
+  while temperature_c < @highest_c() {
+    spare = @spare_cooling(@try_at(temperature_c, resolution))
+    if spare >= 0.0 { return temperature_c }
+    lost_um = (-spare / 8.0).clamp(0.005, 0.125) * @warm_clearance_um(temperature_c)
+    temperature_c += min(@warming_step_c(temperature_c), lost_um / @closing_um_per_c())
   }
 
   @highest_c()
 }
+
+fn Setup.warming_step_c(self, from_c: F64) -> F64 { 2.0 + 0.05 * (from_c - @supply.temperature_c) }
 
 // The search stays inside the oil's table, so a balance beyond it is never estimated.
 fn Setup.balance_heat(self, resolution: Resolution, guess_c: F64) -> (roots.Outcome, Trial) {

@@ -383,6 +383,7 @@ test "a shaft seizes if its gap is under 1 um at the supply's temperature" {
 
 // This gap is down to 1 um at 79 C, and no oil settles in it before then.
 test "a shaft seizes if its gap closes before the table ends" {
+  set_time_limit(120s)
   var setup = cut_cold(60, 20.0, 10.0)
   setup.oil = oil_between((40.0, 46.0), (79.1, 11.4))
   expect setup.run(rough) == :troubled(:seizes)
@@ -413,4 +414,28 @@ test "turbulence is judged at the warm clearance" {
   expect setup.run(rough) is :steady(_)
   setup.duty.speed_rpm = 790.0
   expect setup.run(rough) == :troubled(:turbulent)
+}
+
+// A gap that closes makes more heat, so the oil sheds it only over a short stretch, if at all.
+// These shafts are slow, and the tightest settle just short of running away.
+test "a shaft seizes only if a plain warm-up finds no balance first" {
+  set_time_limit(120s)
+  var setup = cut_cold(each(275..285), 100.0, 0.0)
+  setup.duty = Duty { name: "creep", load_n: 2000.0, speed_rpm: 2.0 }
+  var warm_c = 45.0
+  while not setup.seizes_at(warm_c) and setup.spare_cooling(setup.try_at(warm_c, rough)) < 0.0 {
+    warm_c += 0.05
+  }
+
+  if setup.seizes_at(warm_c) {
+    expect setup.run(rough) == :troubled(:seizes)
+  } else {
+    expect setup.run(rough) is :steady(figures) and figures.temperature_c.is_near(warm_c, 0.1)
+  }
+}
+
+test "a shaft that a load crushes isn't said to seize, if its oil settles first" {
+  var setup = cut_cold(400, 100.0, 0.0)
+  setup.duty = Duty { name: "crawl", load_n: 1e6, speed_rpm: 0.1 }
+  expect setup.run(rough) == :troubled(:collapses)
 }
