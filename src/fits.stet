@@ -1,0 +1,76 @@
+// The fits that a shop can cut inside a sweep, and the bores that make them.
+import ./bearings { Clearance, Millimeters, Shop }
+import ./jobs { Sweep }
+
+// Cold clearances. A new bearing has any from `start_um` to `loosest_new_um`.
+pub data Fit { start_um: Clearance, loosest_new_um: Clearance, worn_um: Clearance }
+
+pub spec fn Fit.is_allowed(self, sweep: Sweep, shop: Shop) -> Bool {
+  sweep.includes(@start_um)
+    and @loosest_new_um == @start_um + shop.tolerance_um
+    and @worn_um == @start_um + shop.tolerance_um + shop.wear_um
+    and @worn_um <= sweep.to
+}
+
+// From tight to loose.
+pub fn within(sweep: Sweep, shop: Shop) -> List<Fit> {
+  claim every fit: Fit { result.has(fit) == fit.is_allowed(sweep, shop) }
+  claim every i in 0..result.size {
+    every j in i + 1..result.size { result[i].start_um < result[j].start_um }
+  }
+
+  var fits = List<Fit>()
+  for start_um in sweep.clearances() {
+    // The tolerance and the wear may be too large to add.
+    room_um = sweep.to - start_um
+    if shop.wear_um > room_um or shop.tolerance_um > room_um - shop.wear_um { continue }
+    loosest_new_um = start_um + shop.tolerance_um
+    fits.push(Fit { start_um, loosest_new_um, worn_um: loosest_new_um + shop.wear_um })
+  }
+
+  fits
+}
+
+pub spec fn is_to_try(sweep: Sweep, fits: [Fit], clearance_um: Int) -> Bool {
+  sweep.includes(clearance_um) or any fit in fits {
+    clearance_um == fit.loosest_new_um or clearance_um == fit.worn_um
+  }
+}
+
+// From tight to loose, and each just once.
+pub fn clearances_to_try(sweep: Sweep, fits: [Fit]) -> List<Clearance> {
+  claim every clearance_um: Clearance {
+    result.has(clearance_um) == is_to_try(sweep, fits, clearance_um)
+  }
+
+  claim every i in 0..result.size {
+    every j in i + 1..result.size { result[i] < result[j] }
+  }
+
+  var clearances =
+    sweep.clearances() + fits.map(fit => fit.loosest_new_um) + fits.map(fit => fit.worn_um)
+  clearances.sort()
+  clearances.dedup()
+  clearances
+}
+
+// The smallest and the largest bore to cut, in whole micrometers.
+pub fn Fit.bores_um(self, diameter_mm: Millimeters) -> (Int, Int) {
+  // Any bore between the two leaves a clearance in the fit, and no other whole one does.
+  claim every bore_um in 0..=200_000_000 {
+    (result.0 <= bore_um <= result.1)
+      == (F64(bore_um - @loosest_new_um) / 1000.0
+        <= diameter_mm
+        <= F64(bore_um - @start_um) / 1000.0)
+  }
+
+  claim if @start_um < @loosest_new_um { result.0 <= result.1 }
+
+  // The product is rounded too, so its floor or its ceiling could move an exact size.
+  nearest_um =
+    (diameter_mm * 1000.0).round().to_int(10, 100_000_000) else panic("a diameter is in range")
+  nearest_mm = F64(nearest_um) / 1000.0
+  above_um = if nearest_mm < diameter_mm { nearest_um + 1 } else { nearest_um }
+  below_um = if nearest_mm > diameter_mm { nearest_um - 1 } else { nearest_um }
+  (above_um + @start_um, below_um + @loosest_new_um)
+}

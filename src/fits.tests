@@ -1,0 +1,39 @@
+import ./bearings { Tolerance, Wear }
+
+fn shop_with(tolerance_um: Tolerance, wear_um: Wear) -> Shop {
+  Shop { shaft_growth_um_m_k: 0.0, sleeve_growth_um_m_k: 0.0, tolerance_um, wear_um }
+}
+
+test "a fit may end at the sweep's end, but not beyond it" {
+  sweep = Sweep { from: 200, to: 260, step: 20 }
+  expect within(sweep, shop_with(30, 30))
+    == [Fit { start_um: 200, loosest_new_um: 230, worn_um: 260 }]
+  expect within(sweep, shop_with(30, 31)).is_empty()
+  expect within(sweep, shop_with(1, 0)).map(fit => fit.start_um) == [200, 220, 240]
+  expect within(sweep, shop_with(each(1, Int.max_value()), Int.max_value())).is_empty()
+  expect within(sweep, shop_with(Int.max_value(), 0)).is_empty()
+}
+
+test "the sweep is tried, and so is each fit's loosest new and worn clearance" {
+  sweep = Sweep { from: 100, to: 280, step: 40 }
+  expect clearances_to_try(sweep, within(sweep, shop_with(30, 100)))
+    == [100, 130, 140, 170, 180, 220, 230, 260, 270, 280]
+  expect clearances_to_try(sweep, within(sweep, shop_with(40, 0))) == sweep.clearances()
+}
+
+const usual = Fit { start_um: 80, loosest_new_um: 105, worn_um: 105 }
+
+test "bores are rounded into the fit" {
+  expect usual.bores_um(100.0) == (100_080, 100_105)
+  expect usual.bores_um(100.0125) == (100_093, 100_117)
+  expect Fit { ..usual, loosest_new_um: 81 }.bores_um(100.0125) == (100_093, 100_093)
+}
+
+// A thousand times 1.005 comes out under 1005, and a thousand times 2.007 over 2007.
+test "an exact size isn't moved, and any other is, however its decimals are stored" {
+  tenths = each(0, 1, 5, 9)
+  for whole_um in 1000..3000 {
+    diameter_mm = "{whole_um}{tenths}e-4".to_float() else panic("it's a number")
+    expect usual.bores_um(diameter_mm) == (whole_um + 80 + Int(tenths > 0), whole_um + 105)
+  }
+}
