@@ -42,7 +42,31 @@ pub fn choose(job: Job, resolution: Resolution = grid.standard) -> Choice {
   claim (result.best is not none) == result.tried.any(candidate => candidate.is_acceptable(job))
   claim if result.best is some(best) { has_most_room(job, result.tried, best) }
 
-  clearances = job.sweep().clearances()
+  tried = try_every_oil(job, job.sweep().clearances(), resolution)
+  Choice { best: find_best(job, tried), tried }
+}
+
+// Every oil was tried at each of these clearances, and at no other.
+pub spec fn is_complete(job: Job, clearances: [Clearance], tried: [Candidate]) -> Bool {
+  (every candidate in tried { clearances.has(candidate.clearance_um) })
+    and every oil in 0..job.oils.size {
+      every clearance_um in clearances {
+        any candidate in tried {
+          candidate.oil == oil and candidate.clearance_um == clearance_um
+        }
+      }
+    }
+}
+
+pub fn try_every_oil(job: Job, clearances: [Clearance], resolution: Resolution) -> List<Candidate> {
+  proved require every i in 0..clearances.size {
+    every j in i + 1..clearances.size { clearances[i] < clearances[j] }
+  }
+
+  claim every candidate in result { candidate.is_run_in_every_duty(job, resolution) }
+  claim is_complete(job, clearances, result)
+  claim is_in_order(result)
+
   tried = parallel.filled_by(job.oils.size * clearances.size, at => {
     candidates.assess(job, at / clearances.size, clearances[at % clearances.size], resolution)
   })
@@ -54,12 +78,12 @@ pub fn choose(job: Job, resolution: Resolution = grid.standard) -> Choice {
     }
   }
 
-  Choice { best: find_best(job, tried), tried }
+  tried
 }
 
 // How near the candidate comes to a limit in its worst duty, where 1 is at the limit. For the film
 // that's what it needs over what it has, and for the oil its rise over the rise that's allowed.
-fn strain(job: Job, candidate: Candidate) -> F64 {
+pub fn strain(job: Job, candidate: Candidate) -> F64 {
   allowed_rise = job.limits.max_temperature_c - job.supply.temperature_c
   var worst = 0.0
   for run in candidate.runs {

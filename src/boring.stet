@@ -1,0 +1,118 @@
+// Picks the oil and the fit that have the most room to spare, from new to worn.
+import ./bearings { Clearance }
+import ./candidates { Candidate, meets_limits }
+import ./choice { is_in_order }
+import ./fits { Fit }
+import ./grid { Resolution }
+import ./jobs { Job }
+
+// `oil` is a position in the job's list.
+pub data Offer { oil: Size, fit: Fit }
+
+// `tried` goes an oil at a time, from tight to loose.
+pub data Boring { tried: List<Candidate>, best: Offer? }
+
+pub fn choose(job: Job, allowed: [Fit], resolution: Resolution = grid.standard) -> Boring {
+  // Every listed oil is run in every duty at each clearance that's to be tried, and at no other.
+  claim choice.is_complete(job, fits.clearances_to_try(job.sweep(), allowed), result.tried)
+  claim every candidate in result.tried { candidate.is_run_in_every_duty(job, resolution) }
+  claim is_in_order(result.tried)
+  claim is_best(job, allowed, result.tried, result.best)
+
+  tried = choice.try_every_oil(job, fits.clearances_to_try(job.sweep(), allowed), resolution)
+  Boring { best: find_best(job, allowed, tried), tried }
+}
+
+pub fn Offer.covers(self, candidate: Candidate) -> Bool {
+  candidate.oil == @oil and @fit.start_um <= candidate.clearance_um <= @fit.worn_um
+}
+
+// All that was tried with the oil, from the fit's start to this clearance, passes in every duty.
+pub spec fn Offer.holds_up_to(self, job: Job, tried: [Candidate], loosest_um: Int) -> Bool {
+  every candidate in tried {
+    if candidate.oil == @oil and @fit.start_um <= candidate.clearance_um <= loosest_um {
+      every run in candidate.runs { meets_limits(job, run) }
+    }
+  }
+}
+
+fn Offer.is_acceptable(self, job: Job, tried: [Candidate]) -> Bool {
+  claim result == @holds_up_to(job, tried, @fit.worn_um)
+
+  tried.all(candidate => not @covers(candidate) or candidate.is_acceptable(job))
+}
+
+// That of its worst clearance.
+fn Offer.strain(self, job: Job, tried: [Candidate]) -> F64 {
+  var worst = 0.0
+  for candidate in tried {
+    if @covers(candidate) { worst = max(worst, choice.strain(job, candidate)) }
+  }
+
+  worst
+}
+
+// There's an offer if any is acceptable. No acceptable one is under less strain, and of equals it
+// has the first oil, and then the tightest fit.
+pub spec fn is_best(job: Job, allowed: [Fit], tried: [Candidate], found: Offer?) -> Bool {
+  best = found else return every oil in 0..job.oils.size {
+    every fit in allowed { not Offer { oil, fit }.holds_up_to(job, tried, fit.worn_um) }
+  }
+
+  best.oil < job.oils.size
+    and allowed.has(best.fit)
+    and best.holds_up_to(job, tried, best.fit.worn_um)
+    and every oil in 0..job.oils.size {
+      every fit in allowed {
+        other = Offer { oil, fit }
+        is_earlier = oil < best.oil or (oil == best.oil and fit.start_um < best.fit.start_um)
+        if other.holds_up_to(job, tried, fit.worn_um) {
+          not (other.strain(job, tried) < best.strain(job, tried))
+            and not (is_earlier and other.strain(job, tried) == best.strain(job, tried))
+        }
+      }
+    }
+}
+
+fn find_best(job: Job, allowed: [Fit], tried: [Candidate]) -> Offer? {
+  claim is_best(job, allowed, tried, result)
+
+  var best: Offer? = none
+  for oil in 0..job.oils.size {
+    for fit in allowed {
+      offer = Offer { oil, fit }
+      if not offer.is_acceptable(job, tried) { continue }
+      if best is some(so_far) and not (offer.strain(job, tried) < so_far.strain(job, tried)) {
+        continue
+      }
+
+      best = offer
+    }
+  }
+
+  best
+}
+
+// The loosest clearance that's reached from the fit without meeting a rejected one.
+pub fn Offer.renewal_um(self, job: Job, tried: [Candidate]) -> Clearance {
+  claim if is_in_order(tried) and @holds_up_to(job, tried, @fit.worn_um) {
+    result >= @fit.worn_um and @holds_up_to(job, tried, result)
+  }
+
+  // It was tried, and nothing looser that was tried would do as well.
+  claim any candidate in tried { candidate.oil == @oil and candidate.clearance_um == result }
+  claim if is_in_order(tried) {
+    every candidate in tried {
+      if candidate.oil == @oil and candidate.clearance_um > result {
+        not @holds_up_to(job, tried, candidate.clearance_um)
+      }
+    }
+  }
+
+  worn = tried.find_where(
+    candidate => candidate.oil == @oil and candidate.clearance_um == @fit.worn_um
+  ) else panic("a fit's worn end is tried")
+
+  (_, last) = choice.acceptable_range(job, tried, worn)
+  tried[last].clearance_um
+}
