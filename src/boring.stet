@@ -116,3 +116,18 @@ pub fn Offer.renewal_um(self, job: Job, tried: [Candidate]) -> Clearance {
   (_, last) = choice.acceptable_range(job, tried, worn)
   tried[last].clearance_um
 }
+
+// The thinnest film and the hottest oil, in any duty and at any of the fit's tried clearances.
+pub fn Offer.extremes(self, tried: [Candidate]) -> (F64, F64) {
+  var film_um = F64.infinity(), temperature_c = -F64.infinity()
+  for candidate in tried {
+    if not @covers(candidate) { continue }
+    for run in candidate.runs {
+      :steady(figures) = run else panic("only an acceptable fit is offered")
+      film_um = min(film_um, figures.film_um)
+      temperature_c = max(temperature_c, figures.temperature_c)
+    }
+  }
+
+  (film_um, temperature_c)
+}

@@ -1,6 +1,8 @@
 // Words the results.
 import printf
 import unicode
+import ./bearings { Shop }
+import ./boring { Boring, Offer }
 import ./candidates { Candidate, Fault, meets_limits }
 import ./choice { Choice }
 import ./jobs { Job }
@@ -132,6 +134,37 @@ pub fn recommendation(job: Job, found: Choice) -> Text {
   if range[0].clearance_um == job.sweep().from { text += "Nothing tighter was tried.\n" }
   if range[range.size - 1].clearance_um == job.sweep().to { text += "Nothing looser was tried.\n" }
   "{text}{limits(job)}\n{figures_table(job, found.tried[best])}\n{survey_table(job, found.tried)}"
+}
+
+pub fn bore_order(job: Job, shop: Shop, found: Boring) -> Text {
+  claim result.starts_with("Bore ") == (found.best is not none)
+
+  best = found.best else {
+    whole_um = shop.tolerance_um + shop.wear_um
+    return "No listed oil is acceptable over a whole fit of {whole_um} um.\n{limits(job)}\n{survey_table(job, found.tried)}"
+  }
+
+  fit = best.fit
+  (smallest_um, largest_um) = fit.bores_um(job.bearing.diameter_mm)
+  renewal_um = best.renewal_um(job, found.tried)
+  var text = "Bore to between {millimeters(smallest_um)} and {millimeters(largest_um)} mm "
+  text += "at {written(shop.temperature_c, 0)} C, and use {name_of(job.oils[best.oil].name)}.\n"
+  text += "That is a cold clearance of {fit.start_um} to {fit.loosest_new_um} um.\n"
+  text += "From new to {fit.worn_um} um, {worst_figures(job, best, found.tried)}.\n"
+  text += "Renew the bearing before it wears past {renewal_um} um.\n"
+  if renewal_um == job.sweep().to { text += "Nothing looser was tried.\n" }
+  text
+}
+
+fn millimeters(micrometers: Int) -> Text {
+  "{micrometers / 1000}.{(micrometers % 1000).zero_pad(3)}"
+}
+
+fn worst_figures(job: Job, offer: Offer, tried: [Candidate]) -> Text {
+  (film_um, temperature_c) = offer.extremes(tried)
+  film = written(rounding.film_um(film_um, least_film_um(job), parts: 10.0), 1)
+  oil = written(rounding.whole_degrees_c(temperature_c, job.limits.max_temperature_c), 0)
+  "the film is at least {film} um and the oil at most {oil} C"
 }
 
 // A row for each stretch of clearances at which an oil gets the same verdict.

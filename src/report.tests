@@ -1,4 +1,5 @@
 import ./bearings
+import ./fits { Fit }
 import ./jobs { Sweep }
 import ./running { Run }
 import ./samples { pump, run_with }
@@ -152,4 +153,59 @@ test three_digits {
   -0.0307    => "-0.0307"
   12.345     => "12.3"
   1805.4     => "1805"
+}
+
+// Offers the second oil from 110 to 140 um. Every other candidate has the worst figures that pass.
+fn order_for(job: Job, in_fit: [[Run; 2]; 3], looser: Run) -> Text {
+  poor = run_with(candidates.needed_film_um(job), job.limits.max_temperature_c)
+  var tried = List.filled_by(10, at => Candidate {
+    oil: at / 5,
+    clearance_um: [100, 110, 125, 140, 150][at % 5],
+    runs: [poor, poor],
+  })
+
+  for at, runs in in_fit { tried[6 + at].runs = copy runs[..] }
+  tried[9].runs[1] = looser
+  shop = Shop {
+    temperature_c: 18.5,
+    shaft_growth_um_m_k: 0.0,
+    sleeve_growth_um_m_k: 0.0,
+    tolerance_um: 15,
+    wear_um: 15,
+  }
+
+  best = Offer { oil: 1, fit: Fit { start_um: 110, loosest_new_um: 125, worn_um: 140 } }
+  bore_order(Job { ..job, clearances_um: Sweep { from: 100, to: 150, step: 10 } }, shop, Boring {
+    tried,
+    best,
+  })
+}
+
+test "an order has the fit's own worst figures, in whichever duty and clearance they are" {
+  var job = pump(), in_fit = [[run_with(20.0, 50.0); 2]; 3]
+  job.bearing.diameter_mm = 99.9374
+  thin = each(0..6)
+  hot = (thin + each(1..6)) % 6
+  in_fit[thin / 2][thin % 2] = run_with(7.09, 50.0)
+  in_fit[hot / 2][hot % 2] = run_with(20.0, 60.01)
+  expect order_for(job, in_fit, :troubled(:turbulent)) == """
+    Bore to between 100.048 and 100.062 mm at 18.5 C, and use VG 46.
+    That is a cold clearance of 110 to 125 um.
+    From new to 140 um, the film is at least 7.0 um and the oil at most 61 C.
+    Renew the bearing before it wears past 140 um.
+
+    """
+}
+
+test "an order isn't shown past limits that it meets, and says when it reaches the sweep's end" {
+  var job = pump()
+  job.bearing.shaft_ra_um = 0.4064
+  job.bearing.sleeve_ra_um = 0.8128
+  job.limits.max_temperature_c = 71.11
+  run = run_with(4.89, 71.05)
+  expect order_for(job, [[run; 2]; 3], run).lines()[2..] == [
+    "From new to 140 um, the film is at least 4.8768 um and the oil at most 71.11 C.",
+    "Renew the bearing before it wears past 150 um.",
+    "Nothing looser was tried.",
+  ]
 }

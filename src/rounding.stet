@@ -1,13 +1,17 @@
 // Rounds a figure for the report, so that it never flatters, and never seems to break a limit that
 // it meets. Where rounding would take a figure past its limit, the limit is shown in its place.
 
-pub fn film_um(found: F64, least: F64) -> F64 {
-  claim if 0.0 <= found <= 1e6 { found - 0.010_001 < result <= found }
+// To a hundredth, or to a tenth if `parts` is 10.
+pub fn film_um(found: F64, least: F64, parts: F64 = 100.0) -> F64 {
+  require parts == 100.0 or parts == 10.0
+
+  claim if 0.0 <= found <= 1e6 and parts == 100.0 { found - 0.010_001 < result <= found }
+  claim if 0.0 <= found <= 1e6 and parts == 10.0 { found - 0.100_001 < result <= found }
   claim if 0.0 <= found <= 1e6 { (result >= least) == (found >= least) }
 
   // The product is rounded too, so just its floor could be a little high.
-  nearest = (found * 100.0).round()
-  rounded = if nearest / 100.0 > found { (nearest - 1.0) / 100.0 } else { nearest / 100.0 }
+  nearest = (found * parts).round()
+  rounded = if nearest / parts > found { (nearest - 1.0) / parts } else { nearest / parts }
   if rounded < least <= found { least } else { rounded }
 }
 
@@ -23,6 +27,13 @@ pub fn temperature_c(found: F64, most: F64) -> F64 {
 
   rounded = if nearest / 10.0 < found { (nearest + 1.0) / 10.0 } else { nearest / 10.0 }
   if found <= most < rounded { most } else { rounded }
+}
+
+pub fn whole_degrees_c(found: F64, most: F64) -> F64 {
+  claim if -100.0 <= found <= 1000.0 { found <= result <= found + 1.0 }
+  claim if -100.0 <= found <= 1000.0 { (result <= most) == (found <= most) }
+
+  if found <= most < found.ceil() { most } else { found.ceil() }
 }
 
 // To the nearest pascal. A pressure that really was below the cavitation pressure isn't raised.

@@ -15,6 +15,14 @@ test "a temperature is rounded up, but not past a limit that it meets" {
   expect temperature_c(71.115, 71.11) == 71.2
 }
 
+test "a fit's figures are rounded more coarsely, in the same ways" {
+  expect film_um(7.399, 4.8, 10.0) == 7.3 and film_um(7.3, 4.8, 10.0) == 7.3
+  expect film_um(4.89, 4.8768, 10.0) == 4.8768
+  expect whole_degrees_c(69.01, 75.0) == 70.0 and whole_degrees_c(70.0, 75.0) == 70.0
+  expect whole_degrees_c(-5.9, 75.0) == -5.0
+  expect whole_degrees_c(71.05, 71.11) == 71.11
+}
+
 test "a pressure is rounded to the nearest, but not past a limit that it meets" {
   expect lowest_kpa(-13_789.6, -13.7896) == -13.7896
   expect lowest_kpa(-13_789.4, -13.7894) == -13.789
