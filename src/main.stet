@@ -4,15 +4,18 @@ import cli
 import io
 import system
 import ./bearings { Clearance }
+import ./boring
 import ./candidates { meets_limits }
 import ./choice
+import ./fits
 import ./jobs { Job }
 import ./report
 
 // Solves the oil film in a plain bearing. JOB is a JSON file, or - for standard input.
 type Command =
-  | choose(job: cli.FileOrDash)       // find the best oil and clearance, and the acceptable range
+  | choose(job: cli.FileOrDash)  // find the best oil and clearance, and the acceptable range
   | solve(job: cli.FileOrDash, Pick)  // show how one oil and clearance run in each duty
+  | bore(job: cli.FileOrDash)  // find the size to cut cold, and the oil. The job needs a shop
 
 data Pick {
   oil: Text,  // the name of one of the job's oils
@@ -78,6 +81,32 @@ fn solve(job: Job, pick: Pick) -> Answer {
   Answer { report: report.verdict(job, candidate), is_acceptable: candidate.is_acceptable(job) }
 }
 
+fn bore(job: Job) -> Answer {
+  claim succeeds
+    == (job.shop is some(shop)
+      and job.sweep().from + shop.tolerance_um + shop.wear_um <= job.sweep().to
+      and F64(job.sweep().to) <= 20.0 * job.bearing.diameter_mm)
+
+  claim if succeeds and job.shop is some(shop) {
+    found = boring.choose(job, fits.within(job.sweep(), shop))
+    result.report == report.bore_order(job, shop, found)
+      and result.is_acceptable == (found.best is not none)
+  }
+
+  shop = job.shop else fail Mistake { message: "bore needs a job that has a `shop`" }
+  sweep = job.sweep()
+  check_thin_film(job, sweep.to)
+  allowed = fits.within(sweep, shop)
+  if allowed.is_empty() {
+    fail Mistake {
+      message: "shop.tolerance_um of {shop.tolerance_um} and wear_um of {shop.wear_um} leave no fit between {sweep.from} and {sweep.to} um",
+    }
+  }
+
+  found = boring.choose(job, allowed)
+  Answer { report: report.bore_order(job, shop, found), is_acceptable: found.best is not none }
+}
+
 // Either the report is all that was printed and the code agrees with it, or the code is 3.
 spec fn Answer.is_told_by(self, printed: [u8]?, code: u8) -> Bool {
   code == 3 or (printed == @report.bytes and code == if @is_acceptable { 0 } else { 1 })
@@ -86,11 +115,16 @@ spec fn Answer.is_told_by(self, printed: [u8]?, code: u8) -> Bool {
 fn main() -> u8 {
   claim every choose(_) returned answer { answer.is_told_by(io.printed(), result) }
   claim every solve(_, _) returned answer { answer.is_told_by(io.printed(), result) }
+  claim every bore(_) returned answer { answer.is_told_by(io.printed(), result) }
   claim result != 3 or read_job never called or io.with_stdout failed _
 
   // Nothing is printed without an answer, and a mistake never exits as an answer does.
-  claim before io.with_stdout(_) { choose returned _ or solve returned _ }
-  claim result == 2 or read_job never called or choose returned _ or solve returned _
+  claim before io.with_stdout(_) { choose returned _ or solve returned _ or bore returned _ }
+  claim result == 2
+    or read_job never called
+    or choose returned _
+    or solve returned _
+    or bore returned _
 
   claim before choose(job) {
     any read_job(_) returned asked { identical(job, asked) }
@@ -100,10 +134,15 @@ fn main() -> u8 {
     any read_job(_) returned asked { identical(job, asked) }
   }
 
+  claim before bore(job) {
+    any read_job(_) returned asked { identical(job, asked) }
+  }
+
   command = cli.read<Command>("oilfilm") catch e { return cli.report(e) }
   answer = match command {
     :choose(file) => choose(read_job(file))
     :solve(file, pick) => solve(read_job(file), pick)
+    :bore(file) => bore(read_job(file))
   } catch mistake {
     return io.report(2, "oilfilm: {system.unquoted_line(mistake.message)}")
   }

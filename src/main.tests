@@ -238,3 +238,55 @@ test "choose judges cold clearances" with scenarios {
     },
   )
 }
+
+test "bore rounds its sizes into the fit, and renews at the last clearance that passes"
+    with scenarios {
+  set_time_limit(120s)
+  job = cut_cold(40, 240, 20, "\"temperature_c\": 15, {steel_in_aluminum}, \"tolerance_um\": 25")
+    .replace(`"diameter_mm": 100`, `"diameter_mm": 100.0125`)
+
+  with_job(with_only(0, job), () => {
+    expect run_command("bore job.json") == CommandResult {
+      stdout: """
+        Bore to between 100.093 and 100.117 mm at 15 C, and use VG 32.
+        That is a cold clearance of 80 to 105 um.
+        From new to 105 um, the film is at least 5.9 um and the oil at most 67 C.
+        Renew the bearing before it wears past 165 um.
+
+        """,
+    }
+  })
+}
+
+test "bore offers nothing when the acceptable clearances are too few for a fit" with scenarios {
+  set_time_limit(120s)
+  job = cut_cold(100, 280, 40, "{stainless_in_iron}, \"tolerance_um\": 30, \"wear_um\": 100")
+  with_job(with_only(0, job), () => {
+    expect run_command("bore job.json") == CommandResult {
+      exit_code: 1,
+      stdout: """
+        No listed oil is acceptable over a whole fit of 130 um.
+        Every duty needs a film of at least 4.80 um, and oil of at most 75 C.
+        Clearances are cold, as measured at 20 C.
+
+        oil    clearance (um)  verdict
+        VG 32  100             the oil would run hotter than its table goes (full load)
+        VG 32  130 to 140      the oil is too hot (full load)
+        VG 32  170 to 220      acceptable
+        VG 32  230 to 280      the film is too thin (slow roll)
+
+        """,
+    }
+  })
+}
+
+test "bore refuses a job with no shop, no room for a fit, or too wide a sweep" with scenarios {
+  shop = "{stainless_in_iron}, \"tolerance_um\": 30, \"wear_um\": 31"
+  with_job(pump_text(), () => {
+    expect run_command("bore job.json") == refusal("bore needs a job that has a `shop`")
+    expect run_command("bore -", input: cut_cold(200, 260, 20, shop))
+      == refusal("shop.tolerance_um of 30 and wear_um of 31 leave no fit between 200 and 260 um")
+    expect run_command("bore -", input: cut_cold(200, 2001, 20, shop))
+      == refusal("a clearance of 2001 um is over 2% of the diameter, too wide for a thin film")
+  })
+}

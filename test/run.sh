@@ -30,6 +30,15 @@ expect_text out 'is acceptable'
 expect_exit 1 "$PROGRAM" solve "$example" --oil 'VG 68' --clearance 100
 expect_text out 'In full load, the oil is too hot'
 
+expect_exit 0 "$PROGRAM" bore "$(dirname "$example")/stainless.json"
+diff - out <<'END'
+Bore to between 100.200 and 100.230 mm at 20 C, and use VG 68.
+That is a cold clearance of 200 to 230 um.
+From new to 290 um, the film is at least 7.3 um and the oil at most 70 C.
+Renew the bearing before it wears past 300 um.
+Nothing looser was tried.
+END
+
 expect_exit 2 "$PROGRAM" solve missing --oil 'VG 46' --clearance 140
 expect_text err 'no such file or folder'
 
