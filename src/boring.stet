@@ -13,6 +13,8 @@ pub data Offer { oil: Size, fit: Fit }
 pub data Boring { tried: List<Candidate>, best: Offer? }
 
 pub fn choose(job: Job, allowed: [Fit], resolution: Resolution = grid.standard) -> Boring {
+  proved require fits.go_from_tight_to_loose(allowed)
+
   // Every listed oil is run in every duty at each clearance that's to be tried, and at no other.
   claim choice.is_complete(job, fits.clearances_to_try(job.sweep(), allowed), result.tried)
   claim every candidate in result.tried { candidate.is_run_in_every_duty(job, resolution) }
@@ -52,34 +54,59 @@ fn Offer.strain(self, job: Job, tried: [Candidate]) -> F64 {
   worst
 }
 
-// There's an offer if any is acceptable. No acceptable one is under less strain, and of equals it
+// If this offer is acceptable, then one was found. That's under no more strain, and of equals it
 // has the first oil, and then the tightest fit.
-pub spec fn is_best(job: Job, allowed: [Fit], tried: [Candidate], found: Offer?) -> Bool {
-  best = found else return every oil in 0..job.oils.size {
-    every fit in allowed { not Offer { oil, fit }.holds_up_to(job, tried, fit.worn_um) }
-  }
+spec fn Offer.yields_to(self, job: Job, tried: [Candidate], found: Offer?) -> Bool {
+  if not @holds_up_to(job, tried, @fit.worn_um) { return true }
+  best = found else return false
+  is_earlier = @oil < best.oil or (@oil == best.oil and @fit.start_um < best.fit.start_um)
+  not (@strain(job, tried) < best.strain(job, tried))
+    and not (is_earlier and @strain(job, tried) == best.strain(job, tried))
+}
 
-  best.oil < job.oils.size
-    and allowed.has(best.fit)
-    and best.holds_up_to(job, tried, best.fit.worn_um)
+pub spec fn is_best(job: Job, allowed: [Fit], tried: [Candidate], found: Offer?) -> Bool {
+  (if found is some(best) {
+    best.oil < job.oils.size
+      and allowed.has(best.fit)
+      and best.holds_up_to(job, tried, best.fit.worn_um)
+  })
     and every oil in 0..job.oils.size {
-      every fit in allowed {
-        other = Offer { oil, fit }
-        is_earlier = oil < best.oil or (oil == best.oil and fit.start_um < best.fit.start_um)
-        if other.holds_up_to(job, tried, fit.worn_um) {
-          not (other.strain(job, tried) < best.strain(job, tried))
-            and not (is_earlier and other.strain(job, tried) == best.strain(job, tried))
-        }
-      }
+      every fit in allowed { Offer { oil, fit }.yields_to(job, tried, found) }
     }
 }
 
 fn find_best(job: Job, allowed: [Fit], tried: [Candidate]) -> Offer? {
+  proved require fits.go_from_tight_to_loose(allowed)
+
   claim is_best(job, allowed, tried, result)
 
   var best: Offer? = none
   for oil in 0..job.oils.size {
-    for fit in allowed {
+    invariant every done in 0..oil {
+      every fit in allowed { Offer { oil: done, fit }.yields_to(job, tried, best) }
+    }
+
+    invariant if best is some(so_far) {
+      so_far.oil < oil
+        and allowed.has(so_far.fit)
+        and so_far.holds_up_to(job, tried, so_far.fit.worn_um)
+    }
+
+    for at, fit in allowed {
+      invariant every done in 0..oil {
+        every other in allowed { Offer { oil: done, fit: other }.yields_to(job, tried, best) }
+      }
+
+      invariant every other in allowed[..at] {
+        Offer { oil, fit: other }.yields_to(job, tried, best)
+      }
+
+      invariant if best is some(so_far) {
+        (so_far.oil < oil or (so_far.oil == oil and allowed[..at].has(so_far.fit)))
+          and allowed.has(so_far.fit)
+          and so_far.holds_up_to(job, tried, so_far.fit.worn_um)
+      }
+
       offer = Offer { oil, fit }
       if not offer.is_acceptable(job, tried) { continue }
       if best is some(so_far) and not (offer.strain(job, tried) < so_far.strain(job, tried)) {
@@ -119,6 +146,16 @@ pub fn Offer.renewal_um(self, job: Job, tried: [Candidate]) -> Clearance {
 
 // The thinnest film and the hottest oil, in any duty and at any of the fit's tried clearances.
 pub fn Offer.extremes(self, tried: [Candidate]) -> (F64, F64) {
+  claim every candidate in tried {
+    if candidate.oil == @oil and @fit.start_um <= candidate.clearance_um <= @fit.worn_um {
+      every run in candidate.runs {
+        run is :steady(figures)
+          and not (figures.film_um < result.0)
+          and not (figures.temperature_c > result.1)
+      }
+    }
+  }
+
   var film_um = F64.infinity(), temperature_c = -F64.infinity()
   for candidate in tried {
     if not @covers(candidate) { continue }

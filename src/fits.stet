@@ -4,6 +4,7 @@ import ./jobs { Sweep }
 
 // Cold clearances. A new bearing has any from `start_um` to `loosest_new_um`.
 pub data Fit { start_um: Clearance, loosest_new_um: Clearance, worn_um: Clearance }
+  where start_um < loosest_new_um <= worn_um
 
 pub spec fn Fit.is_allowed(self, sweep: Sweep, shop: Shop) -> Bool {
   sweep.includes(@start_um)
@@ -12,15 +13,28 @@ pub spec fn Fit.is_allowed(self, sweep: Sweep, shop: Shop) -> Bool {
     and @worn_um <= sweep.to
 }
 
-// From tight to loose.
+pub spec fn go_from_tight_to_loose(fits: [Fit]) -> Bool {
+  every i in 0..fits.size {
+    every j in i + 1..fits.size { fits[i].start_um < fits[j].start_um }
+  }
+}
+
 pub fn within(sweep: Sweep, shop: Shop) -> List<Fit> {
   claim every fit: Fit { result.has(fit) == fit.is_allowed(sweep, shop) }
-  claim every i in 0..result.size {
-    every j in i + 1..result.size { result[i].start_um < result[j].start_um }
-  }
+  claim go_from_tight_to_loose(result)
+  claim result.is_empty() == (sweep.from + shop.tolerance_um + shop.wear_um > sweep.to)
 
+  starts = sweep.clearances()
+  prove starts.has(sweep.from)
   var fits = List<Fit>()
-  for start_um in sweep.clearances() {
+  for at, start_um in starts {
+    invariant every earlier in starts[..at] {
+      earlier + shop.tolerance_um + shop.wear_um > sweep.to
+        or any fit in fits { fit.start_um == earlier }
+    }
+
+    invariant every fit in fits { fit.is_allowed(sweep, shop) }
+
     // The tolerance and the wear may be too large to add.
     room_um = sweep.to - start_um
     if shop.wear_um > room_um or shop.tolerance_um > room_um - shop.wear_um { continue }
@@ -64,7 +78,7 @@ pub fn Fit.bores_um(self, diameter_mm: Millimeters) -> (Int, Int) {
         <= F64(bore_um - @start_um) / 1000.0)
   }
 
-  claim if @start_um < @loosest_new_um { result.0 <= result.1 }
+  claim result.0 <= result.1
 
   // The product is rounded too, so its floor or its ceiling could move an exact size.
   nearest_um =

@@ -137,7 +137,17 @@ pub fn recommendation(job: Job, found: Choice) -> Text {
 }
 
 pub fn bore_order(job: Job, shop: Shop, found: Boring) -> Text {
-  claim result.starts_with("Bore ") == (found.best is not none)
+  claim if found.best is some(best) {
+    (smallest, largest) = best.fit.bores_um(job.bearing.diameter_mm)
+    oil = name_of(job.oils[best.oil].name)
+    sizes = "Bore to between {millimeters(smallest)} and {millimeters(largest)} mm at {written(shop.temperature_c, 0)} C, and use {oil}.\n"
+    fit = "That is a cold clearance of {best.fit.start_um} to {best.fit.loosest_new_um} um.\n"
+    life = "From new to {best.fit.worn_um} um, {worst_figures(job, best, found.tried)}.\n"
+    renewal = "Renew the bearing before it wears past {best.renewal_um(job, found.tried)} um.\n"
+    result.starts_with("{sizes}{fit}{life}{renewal}")
+  } else {
+    result.starts_with("No listed oil is acceptable")
+  }
 
   best = found.best else {
     whole_um = shop.tolerance_um + shop.wear_um

@@ -11,6 +11,16 @@ pub fn film_um(found: F64, least: F64, parts: F64 = 100.0) -> F64 {
 
   // The product is rounded too, so just its floor could be a little high.
   nearest = (found * parts).round()
+  prove if 0.0 <= found <= 1e6 { (nearest / parts - found).abs() <= 0.501 / parts } by {
+    cases parts == 10.0
+  }
+
+  prove if 0.0 <= found <= 1e6 {
+    (nearest / parts - (nearest - 1.0) / parts - 1.0 / parts).abs() <= 1e-8
+  } by {
+    cases parts == 10.0
+  }
+
   rounded = if nearest / parts > found { (nearest - 1.0) / parts } else { nearest / parts }
   if rounded < least <= found { least } else { rounded }
 }
@@ -30,7 +40,7 @@ pub fn temperature_c(found: F64, most: F64) -> F64 {
 }
 
 pub fn whole_degrees_c(found: F64, most: F64) -> F64 {
-  claim if -100.0 <= found <= 1000.0 { found <= result <= found + 1.0 }
+  claim if -100.0 <= found <= 1000.0 { found <= result <= found.ceil() }
   claim if -100.0 <= found <= 1000.0 { (result <= most) == (found <= most) }
 
   if found <= most < found.ceil() { most } else { found.ceil() }

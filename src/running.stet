@@ -73,7 +73,7 @@ pub fn Setup.run(self, resolution: Resolution = grid.standard) -> Run {
 
   claim if result is :troubled(:below_table) { @supply.temperature_c < @oil.coldest_c() }
 
-  // A shaft is never shown running with its gap closed, and seizes only if the gap does close.
+  // A shaft is never shown running with its gap closed.
   claim if result is :steady(figures) { figures.warm_clearance_um >= 1.0 }
   claim if @stated_clearance_um(@supply.temperature_c) < 1.0 { result is :troubled(:seizes) }
   claim if @shop is none { result is not :troubled(:seizes) }
@@ -129,12 +129,14 @@ spec fn Setup.allows(self, trial: Trial) -> Bool {
 }
 
 fn Setup.warm_clearance_um(self, temperature_c: F64) -> F64 {
+  claim identical(result, @stated_clearance_um(temperature_c))
+
   shop = @shop else return F64(@clearance_um)
   F64(@clearance_um) + shop.loosening_um(@bearing.diameter_mm, temperature_c)
 }
 
 fn Setup.seizes_at(self, temperature_c: F64) -> Bool {
-  @warm_clearance_um(temperature_c) < tightest_um
+  not (@warm_clearance_um(temperature_c) >= tightest_um)
 }
 
 // How much of the gap is lost for each degree that the oil warms. It's negative if the gap opens.
@@ -229,6 +231,21 @@ fn Setup.try_at(self, temperature_c: F64, resolution: Resolution) -> Trial {
     @oil.cst_at(result.temperature_c) is some(cst) and identical(cst, result.viscosity_cst)
   }
 
+  claim if succeeds {
+    given = @stated_pressures(result.temperature_c, result.viscosity_cst)
+    shaft.find_rest(@bearing.sleeve(@duty), @stated_load(), given, resolution) returns rest
+      and identical(rest, result.rest)
+  }
+
+  claim if succeeds { identical(result.temperature_c, temperature_c) }
+  claim if succeeds {
+    volume =
+      (@bearing.diameter_mm / 2000.0).powi(2) * (@stated_clearance_um(temperature_c) * 0.5e-6)
+    speed = @duty.speed_rpm.abs() * tau / 60.0
+    identical(result.torque_nm, result.rest.film.torque() * volume)
+      and identical(result.flow_l_min, result.rest.film.end_flow * speed * volume / 2.0 * 60_000.0)
+  }
+
   viscosity_cst = @oil.cst_at(temperature_c) else panic("the search stays inside the table")
   pascal_seconds = viscosity_cst * 1e-6 * @oil.density_kg_m3
   radius = @bearing.radius_m()
@@ -249,6 +266,7 @@ fn Setup.try_at(self, temperature_c: F64, resolution: Resolution) -> Trial {
 
 fn Setup.figures(self, trial: Trial) -> Figures {
   claim identical(result.temperature_c, trial.temperature_c)
+  claim identical(result.warm_clearance_um, @stated_clearance_um(trial.temperature_c))
   claim any pressure in trial.rest.film.pressures { identical(pressure, result.lowest_pa) }
 
   position = trial.rest.film.position
