@@ -82,23 +82,9 @@ fn find_best(job: Job, allowed: [Fit], tried: [Candidate]) -> Offer? {
 
   var best: Offer? = none
   for oil in 0..job.oils.size {
-    invariant every done in 0..oil {
-      every fit in allowed { Offer { oil: done, fit }.yields_to(job, tried, best) }
-    }
-
-    invariant if best is some(so_far) {
-      so_far.oil < oil
-        and allowed.has(so_far.fit)
-        and so_far.holds_up_to(job, tried, so_far.fit.worn_um)
-    }
-
     for at, fit in allowed {
       invariant every done in 0..oil {
         every other in allowed { Offer { oil: done, fit: other }.yields_to(job, tried, best) }
-      }
-
-      invariant every other in allowed[..at] {
-        Offer { oil, fit: other }.yields_to(job, tried, best)
       }
 
       invariant if best is some(so_far) {

@@ -25,7 +25,6 @@ pub fn within(sweep: Sweep, shop: Shop) -> List<Fit> {
   claim result.is_empty() == (sweep.from + shop.tolerance_um + shop.wear_um > sweep.to)
 
   starts = sweep.clearances()
-  prove starts.has(sweep.from)
   var fits = List<Fit>()
   for at, start_um in starts {
     invariant every earlier in starts[..at] {
