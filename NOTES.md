@@ -58,21 +58,13 @@
   the bearing, a clearance over 2% of the diameter, or a number far outside any real machine's range.
 
 ### With a `shop`
-- The diameter, and every clearance that's given or read, are cold. So is the 2% limit.
-- Shaft and sleeve take each duty's oil temperature. The warm clearance is the cold one, plus the
-  diameter in meters x (sleeve growth - shaft growth) x (oil temperature - shop temperature). The
-  figures and the turbulence check use it unrounded, and it's shown to the nearest tenth.
+- The figures and the turbulence check use the warm clearance unrounded. It's shown to the nearest
+  tenth, and the 2% limit doesn't apply to it.
 - A gap that closes may balance at two temperatures. The duty gets the first that it reaches as it
   warms, in steps that take from a two-hundredth to an eighth of the gap.
 - The shaft would seize if the warm clearance is under 1 um at the supply's temperature, or falls
   under it before the oil settles or its table ends. That reason comes before any other.
-- A fit starts at a clearance of the sweep, may be cut looser by the tolerance, and then wears. It may
-  not end beyond the sweep. Only `bore` refuses a job that has no `shop`, or no room for a fit.
-- `bore` tries every oil at the sweep's clearances, and at each fit's loosest new and worn clearance.
-  A fit is acceptable if all that was tried from its start to its worn end is, and its room to spare
-  is that of its worst clearance.
+- Only `bore` refuses a job that has no `shop`, or no room for a fit.
 - Bores are rounded into the fit, to 0.001 mm, and an exact size isn't moved. So a tolerance of 1 um
   may leave just one size.
 - A fit's film is shown rounded down to a tenth, and its oil up to a degree, but not past a limit.
-- The renewal limit is the loosest tried clearance that's reached from the fit, with its oil, without
-  meeting a rejected one.

@@ -7,6 +7,7 @@ pressure carries the load, and warms the oil until its flow carries off the fric
     stet build -o tmp/oilfilm
     tmp/oilfilm choose examples/pump.json
     tmp/oilfilm solve examples/pump.json --oil 'VG 46' --clearance 140
+    tmp/oilfilm bore examples/stainless.json
 
 `solve` judges one oil and clearance. `choose` tries them all, which takes about 3 seconds on four
 cores for this example. Its report begins like this, and ends with a verdict on everything it tried.
@@ -26,13 +27,22 @@ cores for this example. Its report begins like this, and ends with a verdict on 
     friction torque (N m)       1.22       5.74
     oil flow (L/min)           0.455       3.57
 
+`bore` gives the size to cut in a cold shop, and the oil, allowing for the shop's tolerance and for wear.
+
+    Bore to between 100.200 and 100.230 mm at 20 C, and use VG 68.
+    That is a cold clearance of 200 to 230 um.
+    From new to 290 um, the film is at least 7.3 um and the oil at most 70 C.
+    Renew the bearing before it wears past 300 um.
+    Nothing looser was tried.
+
 The exit code is 0 for an acceptable answer, 1 for none, 2 for a mistake in the command or the job,
 and 3 if the report couldn't be written.
 
 ## The job file
 Start from [examples/pump.json](examples/pump.json). **A clearance is the bore less the shaft's
-diameter, when warm.** Angles start at the bottom and grow the way that the shaft turns at a
-positive speed. They stay the same for a duty in reverse. Pressures are above the air's.
+diameter. It's warm, unless the job has a `shop`.** Angles start at the bottom and grow the way that
+the shaft turns at a positive speed. They stay the same for a duty in reverse. Pressures are above
+the air's.
 
 | Part | Fields |
 |-|-|
@@ -43,12 +53,27 @@ positive speed. They stay the same for a duty in reverse. Pressures are above th
 | `clearances_um` | `from`, `to` and `step`. The default is about 0.5 to 3 thousandths of the diameter |
 | each of `duties` | `name`, `load_n`, `speed_rpm` (negative for reverse), and `load_deg` (default 0, straight down) |
 | each of `oils` | `name`, `viscosity` (rows of `temperature_c` and `cst`, from cold to hot), `density_kg_m3` (default 860) and `specific_heat_j_kg_k` (default 2000) |
+| `shop` (optional) | `temperature_c`, at which sizes are measured (default 20), `shaft_growth_um_m_k` and `sleeve_growth_um_m_k` (0 to 100), and the whole numbers `tolerance_um` (at least 1) and `wear_um` (default 0) |
+
+With a `shop`, as in [examples/stainless.json](examples/stainless.json), the diameter and the
+clearances that you give and read are cold, in every command and for the 2% limit. Each duty runs at
+its own warm clearance, which is the first row of its figures:
+
+    warm = cold + diameter in meters x (sleeve growth - shaft growth) x (oil temperature - shop temperature)
+
+A *fit* starts at a clearance of the sweep, may be cut looser by the tolerance, and then wears. It may
+not end beyond the sweep. `bore` tries every oil at the sweep's clearances, and at each fit's loosest
+new and worn clearance. A fit is acceptable if all that was tried from its start to its worn end is,
+and the choice is the one with the most room to spare at its worst clearance. The renewal limit is the
+loosest tried clearance that's reached from there without meeting a rejected one.
 
 ## What it leaves out
 The shaft is rigid and straight in its sleeve, the load is steady, and the film has one temperature,
 so its hottest spot will be hotter than reported. Heat comes only from friction, and leaves only in
 the oil. It doesn't check for oil whirl, which can shake a shaft with a light load, or that the
-lining can bear the peak pressure. Starting and stopping rub whatever the clearance.
+lining can bear the peak pressure. Starting and stopping rub whatever the clearance. With a `shop`, the
+shaft and the sleeve both take the oil's temperature and grow freely, so a shaft that warms faster than
+its housing will be tighter for a while than is shown.
 
 ## What's proved, and what isn't
 The proofs are about the computed figures, in runs that finish. They don't show that the figures
@@ -64,11 +89,22 @@ Proved:
   tried in its acceptable range, and the range stops only at a rejected one or the sweep's end.
 - No acceptable candidate has more room to spare than the choice, and a tie goes to the first. How
   that room is measured is only tested.
+- `bore` considers every fit of the sweep and no other, and runs every listed oil in every duty at
+  just the clearances given above. If any fit is acceptable, one is given, and none has more room to
+  spare. A tie goes to the first oil, then the tightest fit. How a fit's room is measured is only tested.
+- Every bore between the two sizes lies in that fit, and they're the widest sizes in whole micrometers
+  that do. Everything that was tried with its oil, from its start to the renewal limit, meets both
+  limits in every duty, and that's so of no looser limit that was tried.
+- The report of `bore` names that oil, fit and renewal limit. No duty in the fit has a thinner film or
+  hotter oil than is worked out for its third line. That those are the fit's own worst, and writing
+  them and the sizes out, are only tested.
 - A duty's figures are at a temperature inside the oil's table, and their viscosity comes from the two
   rows around it. The curve between those rows is only tested.
-- A duty's film, friction, flow and pressures are those of one film, solved at that viscosity and at
-  the duty's speed and supply. Laying out its grooves, solving it, adding up its force and drag, and
-  the angle that's shown are only tested.
+- A duty's film, friction, flow and pressures are those of one film, solved at that viscosity, at
+  the warm clearance that its own temperature gives, and at the duty's speed and supply. Laying out
+  its grooves, solving it, adding up its force and drag, and the angle that's shown are only tested.
+- A duty whose warm clearance is under 1 um at the supply's temperature is rejected as seized. Without
+  a `shop`, none is.
 - The first lines of `choose` name the oil, clearance and range that were found. The first line of
   `solve` says "acceptable" just when every duty meets both limits.
 - Rounding never makes the film thicker or the oil cooler, and never takes either, or the lowest
@@ -81,7 +117,8 @@ Checked on every run, and it's proved that a duty which fails one of these has n
   film's stiffness. With next to no load, that allowance can be more than the load.
 - The oil carries off the friction's heat, to 0.1% plus a thousandth of a degree.
 - Oil leaves, and what leaves is within 0.1% of what's fed.
-- The Taylor number is at most 41.3, and the film is at least a thousandth of the radial clearance.
+- The warm clearance is at least 1 um. At that clearance, the Taylor number is at most 41.3, and the
+  film is at least a thousandth of the radial clearance.
 
 Only tested:
 - That the figures are right. Load, friction and flow are within 3% of Raimondi and Boyd's handbook
@@ -93,5 +130,6 @@ Only tested:
   groove, the place that's found is now and then not the thinnest.
 - That a duty which could run steadily gets figures, and that a rejected one gets the right reason.
   A few do end with "no steady balance was found", most often with the load on the only groove.
+  Whether a closing gap settles or seizes is compared with a plain warm-up in small steps.
 - Reading the command line and the job, and the rest of the report. Its tables are read back from the
   text, and compared with what was found.
