@@ -61,7 +61,7 @@
 - The figures and the turbulence check use the warm clearance unrounded. It's shown to the nearest
   tenth, and the 2% limit doesn't apply to it.
 - A gap that closes may balance at two temperatures. The duty gets the first that it reaches as it
-  warms, in steps that take from a two-hundredth to an eighth of the gap.
+  warms, in steps that take at most an eighth of the gap, and less as the heat nears a balance.
 - The shaft would seize if the warm clearance is under 1 um at the supply's temperature, or falls
   under it before the oil settles or its table ends. That reason comes before any other.
 - Only `bore` refuses a job that has no `shop`, or no room for a fit.
