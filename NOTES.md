@@ -1,9 +1,9 @@
 # Notes
 
 ## Open questions
-- **What if the gap closes before the oil's table begins?** Oil that's fed colder than its table might
-  settle before then, but that can't be told without guessing its viscosity. The duty is rejected
-  either way, and the reason given is that the shaft would seize.
+- **What if no oil is acceptable over the maker's fit?** The ticket says to prefer that fit, but rules 2
+  and 8 outrank it. So the best of the other fits is given, with exit code 0. The maker's clearance is
+  still printed after the cold one, and no line says that its fit was rejected, or why.
 
 ## Rules that must always hold
 1. The film's pressure is never below the cavitation pressure that I stated.
@@ -18,6 +18,8 @@
 7. Every bore between the sizes that I'm given lies in the judged fit, and everything that was tried
    from its start to the renewal limit is acceptable in every duty.
 8. If any fit is acceptable, I'm given one.
+9. The sizes, figures and renewal limit that I'm given all belong to one fit and one oil.
+10. A job without `maker_um` gets the answer that it would if there were no such field.
 
 ## Other rules
 - The film's thickness and the oil's temperature are both limits, and the choice is the one with the
@@ -64,7 +66,16 @@
   warms, in steps that take at most an eighth of the gap, and less as the heat nears a balance.
 - The shaft would seize if the warm clearance is under 1 um at the supply's temperature, or falls
   under it before the oil settles or its table ends. That reason comes before any other.
+- A gap that closes before the oil's table begins is also "the shaft would seize", though oil that's
+  fed colder than its table might settle first.
 - Only `bore` refuses a job that has no `shop`, or no room for a fit.
 - Bores are rounded into the fit, to 0.001 mm, and an exact size isn't moved. So a tolerance of 1 um
   may leave just one size.
 - A fit's film is shown rounded down to a tenth, and its oil up to a degree, but not past a limit.
+
+### With a `maker_um`
+- The maker's fit is given whenever an oil is acceptable over it, however much more room the others have.
+- What's tried for the maker's fit also counts for any other fit that covers it, and for the renewal limit.
+- If no fit is acceptable, the report doesn't mention the maker's clearance. Its table has all that was tried.
+- Every command refuses a `maker_um` that isn't a whole number from 1 to 1,000,000. Only `bore` refuses
+  one whose fit is outside the sweep, after its other refusals. That covers one over 2% of the diameter.
