@@ -62,6 +62,7 @@ pub data Shop {
   sleeve_growth_um_m_k: Growth,
   tolerance_um: Tolerance,
   wear_um: Wear = 0,
+  maker_um: Clearance? = none,  // what the machine's manual gives for a new bearing
 }
 
 pub Bearing is Json

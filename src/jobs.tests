@@ -65,6 +65,18 @@ test "a bad or missing value in a shop is refused, and named" {
   expect refusal(stainless.replace(mistake.right, mistake.wrong)).contains(mistake.named)
 }
 
+fn with_maker(value: Str) -> List<u8> {
+  stainless.replace(`"wear_um": 60`, "\"wear_um\": 60, \"maker_um\": {value}")
+}
+
+test "a maker's clearance is optional, and has the range of any other clearance" {
+  expect parse(stainless).shop?.maker_um is none
+  for good in [1, 165, 1_000_000] { expect parse(with_maker("{good}")).shop?.maker_um == good }
+  for bad in ["0", "-165", "1000001", "165.5", `"165"`, "true", "1e999"] {
+    expect refusal(with_maker(bad)).contains("shop.maker_um")
+  }
+}
+
 test "a job needs a duty, an oil and a groove" {
   name = each("duties", "oils", "grooves")
   text = example.utf8() else panic("it's text")

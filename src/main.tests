@@ -290,3 +290,55 @@ test "bore refuses a job with no shop, no room for a fit, or too wide a sweep" w
       == refusal("a clearance of 2001 um is over 2% of the diameter, too wide for a thin film")
   })
 }
+
+const stainless_json: [u8] = embed "../examples/stainless.json"
+
+fn stainless_with_maker(maker_um: Int) -> Text {
+  text = stainless_json.utf8() else panic("it's text")
+  text.replace(`"wear_um": 60`, "\"wear_um\": 60, \"maker_um\": {maker_um}")
+}
+
+test "every command refuses a bad maker's clearance by name" with scenarios {
+  command = each("solve job.json --oil 'VG 46' --clearance 180", "choose job.json", "bore job.json")
+  with_job(stainless_with_maker(0), () => {
+    answer = run_command(command)
+    expect answer.exit_code == 2 and answer.stdout == "" and answer.stderr.contains("shop.maker_um")
+  })
+}
+
+test "solve doesn't use the maker's clearance, even if it's beyond the sweep" with scenarios {
+  with_job(stainless_with_maker(500), () => {
+    expect run_command("solve job.json --oil 'VG 46' --clearance 180") == CommandResult {
+      stdout: """
+        VG 46 with a clearance of 180 um is acceptable.
+        Every duty needs a film of at least 4.80 um, and oil of at most 75 C.
+        Clearances are cold, as measured at 20 C.
+
+                               slow roll  full load
+        warm clearance (um)        162.3      148.2
+        thinnest film (um)          7.21      25.20
+          found at (deg)              23         57
+        eccentricity ratio         0.911      0.660
+        oil temperature (C)         47.2       68.9
+        viscosity (cSt)             33.6       15.4
+        friction (W)                15.8       1458
+        friction torque (N m)       1.00       4.64
+        oil flow (L/min)           0.247       2.11
+        peak pressure (kPa)         6664       6682
+        lowest pressure (kPa)          0          0
+
+        """,
+    }
+  })
+}
+
+test "choose doesn't use the maker's clearance" with scenarios {
+  set_time_limit(120s)
+  shop = "{stainless_in_iron}, \"tolerance_um\": 10"
+  maker_um = each(185, 5000)
+  with_job(with_only(1, cut_cold(180, 200, 20, shop)), () => {
+    job = with_only(1, cut_cold(180, 200, 20, "{shop}, \"maker_um\": {maker_um}"))
+    answer = run_command("choose -", input: job)
+    expect answer.exit_code == 0 and answer == run_command("choose job.json")
+  })
+}
