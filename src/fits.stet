@@ -7,7 +7,8 @@ pub data Fit { start_um: Clearance, loosest_new_um: Clearance, worn_um: Clearanc
   where start_um < loosest_new_um <= worn_um
 
 pub spec fn Fit.is_allowed(self, sweep: Sweep, shop: Shop) -> Bool {
-  sweep.includes(@start_um)
+  (sweep.includes(@start_um) or shop.maker_um == @start_um)
+    and sweep.from <= @start_um
     and @loosest_new_um == @start_um + shop.tolerance_um
     and @worn_um == @start_um + shop.tolerance_um + shop.wear_um
     and @worn_um <= sweep.to
@@ -19,12 +20,20 @@ pub spec fn go_from_tight_to_loose(fits: [Fit]) -> Bool {
   }
 }
 
+// The sweep's clearances, and the maker's unless it's below them.
+fn starts_in(sweep: Sweep, shop: Shop) -> List<Clearance> {
+  var starts = sweep.clearances()
+  if shop.maker_um is some(maker_um) and maker_um >= sweep.from { starts.push_unique(maker_um) }
+  starts.sort()
+  starts
+}
+
 pub fn within(sweep: Sweep, shop: Shop) -> List<Fit> {
   claim every fit: Fit { result.has(fit) == fit.is_allowed(sweep, shop) }
   claim go_from_tight_to_loose(result)
   claim result.is_empty() == (sweep.from + shop.tolerance_um + shop.wear_um > sweep.to)
 
-  starts = sweep.clearances()
+  starts = starts_in(sweep, shop)
   var fits = List<Fit>()
   for at, start_um in starts {
     invariant every earlier in starts[..at] {
@@ -46,7 +55,9 @@ pub fn within(sweep: Sweep, shop: Shop) -> List<Fit> {
 
 pub spec fn is_to_try(sweep: Sweep, fits: [Fit], clearance_um: Int) -> Bool {
   sweep.includes(clearance_um) or any fit in fits {
-    clearance_um == fit.loosest_new_um or clearance_um == fit.worn_um
+    clearance_um == fit.start_um
+      or clearance_um == fit.loosest_new_um
+      or clearance_um == fit.worn_um
   }
 }
 
@@ -60,8 +71,8 @@ pub fn clearances_to_try(sweep: Sweep, fits: [Fit]) -> List<Clearance> {
     every j in i + 1..result.size { result[i] < result[j] }
   }
 
-  var clearances =
-    sweep.clearances() + fits.map(fit => fit.loosest_new_um) + fits.map(fit => fit.worn_um)
+  var clearances = sweep.clearances() + fits.map(fit => fit.start_um)
+  clearances += fits.map(fit => fit.loosest_new_um) + fits.map(fit => fit.worn_um)
   clearances.sort()
   clearances.dedup()
   clearances

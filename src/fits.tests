@@ -21,6 +21,24 @@ test "the sweep is tried, and so is each fit's loosest new and worn clearance" {
   expect clearances_to_try(sweep, within(sweep, shop_with(40, 0))) == sweep.clearances()
 }
 
+fn starts_with_maker(maker_um: Clearance) -> List<Clearance> {
+  within(Sweep { from: 200, to: 290, step: 20 }, Shop { ..shop_with(30, 30), maker_um })
+    .map(fit => fit.start_um)
+}
+
+test "a fit starts at the maker's clearance, just once, if it lies inside the sweep" {
+  expect starts_with_maker(201) == [200, 201, 220]
+  expect starts_with_maker(230) == [200, 220, 230]
+  expect starts_with_maker(each(200, 220)) == [200, 220]
+  expect starts_with_maker(each(1, 199, 231, 290, 1_000_000)) == [200, 220]
+}
+
+test "the maker's fit is tried at its start, loosest new and worn clearance, with all the rest" {
+  sweep = Sweep { from: 100, to: 280, step: 40 }
+  expect clearances_to_try(sweep, within(sweep, Shop { ..shop_with(30, 100), maker_um: 145 }))
+    == [100, 130, 140, 145, 170, 175, 180, 220, 230, 260, 270, 275, 280]
+}
+
 const usual = Fit { start_um: 80, loosest_new_um: 105, worn_um: 105 }
 
 test "bores are rounded into the fit" {

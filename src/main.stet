@@ -85,6 +85,10 @@ fn bore(job: Job) -> Answer {
   claim succeeds
     == (job.shop is some(shop)
       and job.sweep().from + shop.tolerance_um + shop.wear_um <= job.sweep().to
+      and (if shop.maker_um is some(maker_um) {
+        job.sweep().from <= maker_um
+          and maker_um + shop.tolerance_um + shop.wear_um <= job.sweep().to
+      })
       and F64(job.sweep().to) <= 20.0 * job.bearing.diameter_mm)
 
   claim if succeeds and job.shop is some(shop) {
@@ -100,6 +104,12 @@ fn bore(job: Job) -> Answer {
   if allowed.is_empty() {
     fail Mistake {
       message: "shop.tolerance_um of {shop.tolerance_um} and wear_um of {shop.wear_um} leave no fit between {sweep.from} and {sweep.to} um",
+    }
+  }
+
+  if shop.maker_um is some(maker_um) and not allowed.any(fit => fit.start_um == maker_um) {
+    fail Mistake {
+      message: "shop.maker_um of {maker_um} starts a fit of {shop.tolerance_um + shop.wear_um} um that doesn't lie between {sweep.from} and {sweep.to} um",
     }
   }
 

@@ -292,6 +292,7 @@ test "bore refuses a job with no shop, no room for a fit, or too wide a sweep" w
 }
 
 const stainless_json: [u8] = embed "../examples/stainless.json"
+const bronze_json: [u8] = embed "../examples/bronze.json"
 
 fn stainless_with_maker(maker_um: Int) -> Text {
   text = stainless_json.utf8() else panic("it's text")
@@ -340,5 +341,28 @@ test "choose doesn't use the maker's clearance" with scenarios {
     job = with_only(1, cut_cold(180, 200, 20, "{shop}, \"maker_um\": {maker_um}"))
     answer = run_command("choose -", input: job)
     expect answer.exit_code == 0 and answer == run_command("choose job.json")
+  })
+}
+
+test "bore refuses a maker's fit that starts below the sweep or ends beyond it" with scenarios {
+  bronze = bronze_json.utf8() else panic("it's text")
+  with_job(bronze.replace(`"maker_um": 77`, `"maker_um": 69`), () => {
+    expect run_command("bore job.json")
+      == refusal("shop.maker_um of 69 starts a fit of 45 um that doesn't lie between 70 and 310 um")
+    for maker_um in [211, 220, 300, 2001] {
+      expect run_command("bore -", input: stainless_with_maker(maker_um)) == refusal(
+        "shop.maker_um of {maker_um} starts a fit of 90 um that doesn't lie between 120 and 300 um"
+      )
+    }
+  })
+}
+
+test "bore's other refusals come before that of the maker's fit" with scenarios {
+  shop = "{stainless_in_iron}, \"tolerance_um\": 30, \"wear_um\": 31, \"maker_um\": 100"
+  with_job("", () => {
+    expect run_command("bore -", input: cut_cold(200, 260, 20, shop))
+      == refusal("shop.tolerance_um of 30 and wear_um of 31 leave no fit between 200 and 260 um")
+    expect run_command("bore -", input: cut_cold(200, 2001, 20, shop))
+      == refusal("a clearance of 2001 um is over 2% of the diameter, too wide for a thin film")
   })
 }
