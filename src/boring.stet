@@ -1,4 +1,5 @@
-// Picks the oil and the fit that have the most room to spare, from new to worn.
+// Picks the oil and the fit that have the most room to spare, from new to worn. The maker's fit
+// comes before the others.
 import ./bearings { Clearance }
 import ./candidates { Candidate, meets_limits }
 import ./choice { is_in_order }
@@ -19,10 +20,10 @@ pub fn choose(job: Job, allowed: [Fit], resolution: Resolution = grid.standard) 
   claim choice.is_complete(job, fits.clearances_to_try(job.sweep(), allowed), result.tried)
   claim every candidate in result.tried { candidate.is_run_in_every_duty(job, resolution) }
   claim is_in_order(result.tried)
-  claim is_best(job, allowed, result.tried, result.best)
+  claim is_preferred(job, allowed, result.tried, result.best)
 
   tried = choice.try_every_oil(job, fits.clearances_to_try(job.sweep(), allowed), resolution)
-  Boring { best: find_best(job, allowed, tried), tried }
+  Boring { best: find_preferred(job, allowed, tried), tried }
 }
 
 pub fn Offer.covers(self, candidate: Candidate) -> Bool {
@@ -104,6 +105,28 @@ fn find_best(job: Job, allowed: [Fit], tried: [Candidate]) -> Offer? {
   }
 
   best
+}
+
+// If any oil is acceptable over the maker's fit, it's the best over that fit. Otherwise it's the
+// best of all.
+pub spec fn is_preferred(job: Job, allowed: [Fit], tried: [Candidate], found: Offer?) -> Bool {
+  if allowed.first_where(fit => job.shop?.maker_um == fit.start_um) is some(makers)
+      and any oil in 0..job.oils.size {
+        Offer { oil, fit: makers }.holds_up_to(job, tried, makers.worn_um)
+      } {
+    is_best(job, [makers], tried, found)
+  } else {
+    is_best(job, allowed, tried, found)
+  }
+}
+
+fn find_preferred(job: Job, allowed: [Fit], tried: [Candidate]) -> Offer? {
+  proved require fits.go_from_tight_to_loose(allowed)
+
+  claim is_preferred(job, allowed, tried, result)
+
+  makers = allowed.filter(fit => job.shop?.maker_um == fit.start_um)
+  find_best(job, makers, tried) else find_best(job, allowed, tried)
 }
 
 // The loosest clearance that's reached from the fit without meeting a rejected one.

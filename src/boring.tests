@@ -4,13 +4,8 @@ import ./samples { pump, run_with }
 
 const sweep = Sweep { from: 100, to: 170, step: 20 }
 
-fn fits_with(tolerance_um: Int, wear_um: Int) -> List<Fit> {
-  fits.within(sweep, Shop {
-    shaft_growth_um_m_k: 0.0,
-    sleeve_growth_um_m_k: 0.0,
-    tolerance_um,
-    wear_um,
-  })
+fn shop_with(tolerance_um: Int, wear_um: Int, maker_um: Clearance?) -> Shop {
+  Shop { shaft_growth_um_m_k: 0.0, sleeve_growth_um_m_k: 0.0, tolerance_um, wear_um, maker_um }
 }
 
 // The pump needs 4.8 um. So a film of 4 is rejected, and of the rest the thicker has more room.
@@ -18,13 +13,12 @@ type Film = Int where 4 <= it <= 8
 type Tens = Int where 0 <= it <= 3
 
 // There's a film for each oil at every 10 um from 100, whether or not that's tried.
-test "the offer and its renewal limit are those that the ticket's words give" (
-  films: [[Film; 8]; 3],
-  tolerance: Tens,
-  wear: Tens,
-) {
-  (tolerance_um, wear_um) = (10 + 10 * tolerance, 10 * wear)
-  allowed = fits_with(tolerance_um, wear_um)
+type Films = [[Film; 8]; 3]
+
+// The oil, the fit's start and the renewal limit.
+fn offered(films: Films, shop: Shop) -> (Int, Int, Int)? {
+  job = Job { ..pump(), shop }
+  allowed = fits.within(sweep, shop)
   var tried = List<Candidate>()
   for oil, of_oil in films {
     for clearance_um in fits.clearances_to_try(sweep, allowed) {
@@ -33,14 +27,23 @@ test "the offer and its renewal limit are those that the ticket's words give" (
     }
   }
 
+  find_preferred(job, allowed, tried)
+    .map(best => (Int(best.oil), Int(best.fit.start_um), Int(best.renewal_um(job, tried))))
+}
+
+// The same, straight from the tickets' words.
+fn plainly_offered(films: Films, shop: Shop) -> (Int, Int, Int)? {
+  (tolerance_um, wear_um) = (shop.tolerance_um, shop.wear_um)
   swept = [100, 120, 140, 160, 170]
-  starts = swept.filter(start => start + tolerance_um + wear_um <= 170)
-  var ranked = List<(Int, Int, Int, Int)>()
+  var starts = swept.filter(start => start + tolerance_um + wear_um <= 170)
+  if shop.maker_um is some(maker_um) { starts.push(maker_um) }
+  var ranked = List<(Bool, Int, Int, Int, Int)>()
   for oil, of_oil in films {
     for start in starts {
       var thinnest = 8, renewal = 0
       for um in start..=170 by 10 {
         if not (swept.has(um)
+            or starts.has(um)
             or starts.has(um - tolerance_um)
             or starts.has(um - tolerance_um - wear_um)) {
           continue
@@ -52,14 +55,45 @@ test "the offer and its renewal limit are those that the ticket's words give" (
         renewal = um
       }
 
-      if thinnest > 4 { ranked.push((-thinnest, oil, start, renewal)) }
+      if thinnest > 4 {
+        ranked.push((shop.maker_um != start, -thinnest, oil, start, renewal))
+      }
     }
   }
 
-  found = find_best(pump(), allowed, tried)
-  expect found.map(
-    best => (Int(best.oil), Int(best.fit.start_um), Int(best.renewal_um(pump(), tried)))
-  ) == ranked.min().map(((_, oil, start, renewal)) => (oil, start, renewal))
+  ranked.min().map(((_, _, oil, start, renewal)) => (oil, start, renewal))
+}
+
+test "the offer and its renewal limit are those that the ticket's words give" (
+  films: Films,
+  tolerance: Tens,
+  wear: Tens,
+) {
+  shop = shop_with(10 + 10 * tolerance, 10 * wear, none)
+  expect offered(films, shop) == plainly_offered(films, shop)
+}
+
+test "so are they with any maker's clearance that has room for its fit" (
+  films: Films,
+  tolerance: Tens,
+  wear: Tens,
+) {
+  for maker_um in 100..=160 - 10 * (tolerance + wear) by 10 {
+    shop = shop_with(10 + 10 * tolerance, 10 * wear, maker_um)
+    expect offered(films, shop) == plainly_offered(films, shop)
+  }
+}
+
+test "the maker's fit is preferred to a roomier one, but never if it's rejected" {
+  shop = shop_with(20, 0, 110)
+  var films: Films = [[8; 8]; 3]
+  for oil, film in [5, 6, 6] { films[oil][1] = film }
+  expect offered(films, shop) == (1, 110, 170)
+
+  // The fit from 100 to 120 um covers the maker's start too, so it goes with it.
+  for edit of_oil in films { of_oil[1] = 4 }
+  expect offered(films, shop) == (0, 120, 170)
+  expect offered([[4; 8]; 3], shop) is none
 }
 
 test "every oil is run at the sweep's clearances and at the fits' own" {
