@@ -366,3 +366,55 @@ test "bore's other refusals come before that of the maker's fit" with scenarios 
       == refusal("a clearance of 2001 um is over 2% of the diameter, too wide for a thin film")
   })
 }
+
+// VG 32 runs too hot at 140 um and under, and its film is too thin from 230 um.
+test "bore gives the maker's fit if it's acceptable, and otherwise the best other" with scenarios {
+  set_time_limit(120s)
+  shop = "{stainless_in_iron}, \"tolerance_um\": 20, \"maker_um\": "
+  with_job("", () => {
+    expect run_command("bore -", input: with_only(0, cut_cold(140, 220, 40, "{shop}195")))
+      == CommandResult {
+        stdout: """
+          Bore to between 100.195 and 100.215 mm at 20 C, and use VG 32.
+          That is a cold clearance of 195 to 215 um.
+          The maker's clearance is 195 um.
+          From new to 215 um, the film is at least 4.9 um and the oil at most 63 C.
+          Renew the bearing before it wears past 220 um.
+          Nothing looser was tried.
+
+          """,
+      }
+
+    expect run_command("bore -", input: with_only(0, cut_cold(140, 220, 40, "{shop}140")))
+      == CommandResult {
+        stdout: """
+          Bore to between 100.180 and 100.200 mm at 20 C, and use VG 32.
+          That is a cold clearance of 180 to 200 um.
+          The maker's clearance is 140 um.
+          From new to 200 um, the film is at least 5.2 um and the oil at most 65 C.
+          Renew the bearing before it wears past 220 um.
+          Nothing looser was tried.
+
+          """,
+      }
+  })
+}
+
+test "bore offers nothing when the maker's fit is rejected with the rest" with scenarios {
+  set_time_limit(120s)
+  job = cut_cold(240, 280, 40, "{stainless_in_iron}, \"tolerance_um\": 20, \"maker_um\": 245")
+  with_job(with_only(0, job), () => {
+    expect run_command("bore job.json") == CommandResult {
+      exit_code: 1,
+      stdout: """
+        No listed oil is acceptable over a whole fit of 20 um.
+        Every duty needs a film of at least 4.80 um, and oil of at most 75 C.
+        Clearances are cold, as measured at 20 C.
+
+        oil    clearance (um)  verdict
+        VG 32  240 to 280      the film is too thin (slow roll)
+
+        """,
+    }
+  })
+}

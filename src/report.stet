@@ -142,9 +142,10 @@ pub fn bore_order(job: Job, shop: Shop, found: Boring) -> Text {
     oil = name_of(job.oils[best.oil].name)
     sizes = "Bore to between {millimeters(smallest)} and {millimeters(largest)} mm at {written(shop.temperature_c, 0)} C, and use {oil}.\n"
     fit = "That is a cold clearance of {best.fit.start_um} to {best.fit.loosest_new_um} um.\n"
+    makers = if shop.maker_um is some(um) { "The maker's clearance is {um} um.\n" } else { "" }
     life = "From new to {best.fit.worn_um} um, {worst_figures(job, best, found.tried)}.\n"
     renewal = "Renew the bearing before it wears past {best.renewal_um(job, found.tried)} um.\n"
-    result.starts_with("{sizes}{fit}{life}{renewal}")
+    result.starts_with("{sizes}{fit}{makers}{life}{renewal}")
   } else {
     result.starts_with("No listed oil is acceptable")
   }
@@ -160,6 +161,7 @@ pub fn bore_order(job: Job, shop: Shop, found: Boring) -> Text {
   var text = "Bore to between {millimeters(smallest_um)} and {millimeters(largest_um)} mm "
   text += "at {written(shop.temperature_c, 0)} C, and use {name_of(job.oils[best.oil].name)}.\n"
   text += "That is a cold clearance of {fit.start_um} to {fit.loosest_new_um} um.\n"
+  if shop.maker_um is some(maker_um) { text += "The maker's clearance is {maker_um} um.\n" }
   text += "From new to {fit.worn_um} um, {worst_figures(job, best, found.tried)}.\n"
   text += "Renew the bearing before it wears past {renewal_um} um.\n"
   if renewal_um == job.sweep().to { text += "Nothing looser was tried.\n" }
