@@ -21,6 +21,21 @@ pub fn choose(job: Job, allowed: [Fit], resolution: Resolution = grid.standard) 
   claim every candidate in result.tried { candidate.is_run_in_every_duty(job, resolution) }
   claim is_in_order(result.tried)
   claim is_preferred(job, allowed, result.tried, result.best)
+  claim if job.shop?.maker_um is none { is_best(job, allowed, result.tried, result.best) }
+
+  // Whatever the maker says, a rejected fit is never given, and an acceptable one is never
+  // withheld.
+  claim if result.best is some(best) {
+    best.oil < job.oils.size
+      and allowed.has(best.fit)
+      and best.holds_up_to(job, result.tried, best.fit.worn_um)
+  } else {
+    every oil in 0..job.oils.size {
+      every fit in allowed {
+        not Offer { oil, fit }.holds_up_to(job, result.tried, fit.worn_um)
+      }
+    }
+  }
 
   tried = choice.try_every_oil(job, fits.clearances_to_try(job.sweep(), allowed), resolution)
   Boring { best: find_preferred(job, allowed, tried), tried }
@@ -163,6 +178,23 @@ pub fn Offer.extremes(self, tried: [Candidate]) -> (F64, F64) {
           and not (figures.temperature_c > result.1)
       }
     }
+  }
+
+  // Neither is taken from another oil or fit. They stay infinite if there's nothing to take.
+  claim result.0 == F64.infinity() or any candidate in tried {
+    candidate.oil == @oil
+      and @fit.start_um <= candidate.clearance_um <= @fit.worn_um
+      and any run in candidate.runs {
+        run is :steady(figures) and identical(figures.film_um, result.0)
+      }
+  }
+
+  claim result.1 == -F64.infinity() or any candidate in tried {
+    candidate.oil == @oil
+      and @fit.start_um <= candidate.clearance_um <= @fit.worn_um
+      and any run in candidate.runs {
+        run is :steady(figures) and identical(figures.temperature_c, result.1)
+      }
   }
 
   var film_um = F64.infinity(), temperature_c = -F64.infinity()

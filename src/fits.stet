@@ -32,6 +32,10 @@ pub fn within(sweep: Sweep, shop: Shop) -> List<Fit> {
   claim every fit: Fit { result.has(fit) == fit.is_allowed(sweep, shop) }
   claim go_from_tight_to_loose(result)
   claim result.is_empty() == (sweep.from + shop.tolerance_um + shop.wear_um > sweep.to)
+  claim if shop.maker_um is some(maker_um) {
+    result.any(fit => fit.start_um == maker_um)
+      == (sweep.from <= maker_um and maker_um + shop.tolerance_um + shop.wear_um <= sweep.to)
+  }
 
   starts = starts_in(sweep, shop)
   var fits = List<Fit>()

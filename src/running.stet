@@ -76,6 +76,11 @@ pub fn Setup.run(self, resolution: Resolution = grid.standard) -> Run {
   // A shaft is never shown running with its gap closed.
   claim if result is :steady(figures) { figures.warm_clearance_um >= 1.0 }
   claim if @stated_clearance_um(@supply.temperature_c) < 1.0 { result is :troubled(:seizes) }
+  claim if @supply.temperature_c < @oil.coldest_c()
+      and @stated_clearance_um(@oil.coldest_c()) < 1.0 {
+    result is :troubled(:seizes)
+  }
+
   claim if @shop is none { result is not :troubled(:seizes) }
 
   if @seizes_at(@supply.temperature_c) { return :troubled(:seizes) }
