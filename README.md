@@ -35,6 +35,15 @@ cores for this example. Its report begins like this, and ends with a verdict on 
     Renew the bearing before it wears past 300 um.
     Nothing looser was tried.
 
+If the machine's manual gives a clearance, put it in the shop as `maker_um`, as in
+[examples/bronze.json](examples/bronze.json). The fit then starts there, so long as an oil is acceptable over it.
+
+    Bore to between 63.565 and 63.584 mm at 18 C, and use VG 68.
+    That is a cold clearance of 77 to 97 um.
+    The maker's clearance is 77 um.
+    From new to 122 um, the film is at least 6.9 um and the oil at most 63 C.
+    Renew the bearing before it wears past 220 um.
+
 The exit code is 0 for an acceptable answer, 1 for none, 2 for a mistake in the command or the job,
 and 3 if the report couldn't be written.
 
@@ -53,7 +62,7 @@ the air's.
 | `clearances_um` | `from`, `to` and `step`. The default is about 0.5 to 3 thousandths of the diameter |
 | each of `duties` | `name`, `load_n`, `speed_rpm` (negative for reverse), and `load_deg` (default 0, straight down) |
 | each of `oils` | `name`, `viscosity` (rows of `temperature_c` and `cst`, from cold to hot), `density_kg_m3` (default 860) and `specific_heat_j_kg_k` (default 2000) |
-| `shop` (optional) | `temperature_c`, at which sizes are measured (default 20), `shaft_growth_um_m_k` and `sleeve_growth_um_m_k` (0 to 100), and the whole numbers `tolerance_um` (at least 1) and `wear_um` (default 0) |
+| `shop` (optional) | `temperature_c`, at which sizes are measured (default 20), `shaft_growth_um_m_k` and `sleeve_growth_um_m_k` (0 to 100), and the whole numbers `tolerance_um` (at least 1), `wear_um` (default 0) and `maker_um` (optional, the maker's cold clearance, which only `bore` uses) |
 
 With a `shop`, as in [examples/stainless.json](examples/stainless.json), the diameter and the
 clearances that you give and read are cold, in every command and for the 2% limit. Each duty runs at
@@ -66,6 +75,11 @@ not end beyond the sweep. `bore` tries every oil at the sweep's clearances, and 
 new and worn clearance. A fit is acceptable if all that was tried from its start to its worn end is,
 and the choice is the one with the most room to spare at its worst clearance. The renewal limit is the
 loosest tried clearance that's reached from there without meeting a rejected one.
+
+With `maker_um`, a fit also starts at that clearance, which is tried too, and `bore` refuses the job if
+that fit starts below the sweep or ends beyond it. It's preferred to all the others, with the oil that
+has the most room over it. **If no oil is acceptable over the maker's fit, the best other fit is given,**
+so compare the cold clearance with the maker's on the next line.
 
 ## What it leaves out
 The shaft is rigid and straight in its sleeve, the load is steady, and the film has one temperature,
@@ -89,22 +103,26 @@ Proved:
   tried in its acceptable range, and the range stops only at a rejected one or the sweep's end.
 - No acceptable candidate has more room to spare than the choice, and a tie goes to the first. How
   that room is measured is only tested.
-- `bore` considers every fit of the sweep and no other, and runs every listed oil in every duty at
-  just the clearances given above. If any fit is acceptable, one is given, and none has more room to
-  spare. A tie goes to the first oil, then the tightest fit. How a fit's room is measured is only tested.
+- `bore` considers every fit of the sweep, the maker's and no other, and runs every listed oil in every
+  duty at just the clearances given above. It refuses a job whose maker's fit isn't inside the sweep.
+  If any fit is acceptable, one is given, and a rejected one never is.
+- If any oil is acceptable over the maker's fit, that fit is given, and no acceptable oil has more room
+  to spare over it. Otherwise, or without `maker_um`, no acceptable fit has more room than the one given.
+  A tie goes to the first oil, then the tightest fit. How a fit's room is measured is only tested.
 - Every bore between the two sizes lies in that fit, and they're the widest sizes in whole micrometers
   that do. Everything that was tried with its oil, from its start to the renewal limit, meets both
   limits in every duty, and that's so of no looser limit that was tried.
-- The report of `bore` names that oil, fit and renewal limit. No duty in the fit has a thinner film or
-  hotter oil than is worked out for its third line. That those are the fit's own worst, and writing
-  them and the sizes out, are only tested.
+- The report of `bore` names that oil, fit and renewal limit, and any maker's clearance. The film and
+  temperature that are worked out for it are the worst that were found with that oil in that fit, in
+  any duty. Writing them and the sizes out is only tested.
 - A duty's figures are at a temperature inside the oil's table, and their viscosity comes from the two
   rows around it. The curve between those rows is only tested.
 - A duty's film, friction, flow and pressures are those of one film, solved at that viscosity, at
   the warm clearance that its own temperature gives, and at the duty's speed and supply. Laying out
   its grooves, solving it, adding up its force and drag, and the angle that's shown are only tested.
-- A duty whose warm clearance is under 1 um at the supply's temperature is rejected as seized. Without
-  a `shop`, none is.
+- A duty whose warm clearance is under 1 um at the supply's temperature is rejected as seized. So is
+  one that's fed colder than its oil's table, if it's under 1 um where the table begins. Without a
+  `shop`, none is.
 - The first lines of `choose` name the oil, clearance and range that were found. The first line of
   `solve` says "acceptable" just when every duty meets both limits.
 - Rounding never makes the film thicker or the oil cooler, and never takes either, or the lowest
@@ -131,5 +149,6 @@ Only tested:
 - That a duty which could run steadily gets figures, and that a rejected one gets the right reason.
   A few do end with "no steady balance was found", most often with the load on the only groove.
   Whether a closing gap settles or seizes is compared with a plain warm-up in small steps.
+- That `maker_um` changes nothing in `solve` and `choose`.
 - Reading the command line and the job, and the rest of the report. Its tables are read back from the
   text, and compared with what was found.
