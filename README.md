@@ -91,42 +91,51 @@ its housing will be tighter for a while than is shown.
 
 ## What's proved, and what isn't
 The proofs are about the computed figures, in runs that finish. They don't show that the figures
-match a real bearing, or that the program never crashes.
+match a real bearing, that every duty which could run gets figures, or that the program never crashes.
 
-Proved:
-- No pressure in a solved film, nor the lowest in a duty's figures, is below the cavitation pressure.
-  The solver rounds up to it, and it's only tested that this hides no real suction.
-- `choose` runs every listed oil at every clearance of the sweep, once and in every duty, and nothing
-  else. The default sweep is only tested.
-- There's a choice whenever anything that was tried is acceptable. In every duty, its film meets the
-  roughness limit and its temperature the heat limit. The same holds for every clearance that was
-  tried in its acceptable range, and the range stops only at a rejected one or the sweep's end.
-- No acceptable candidate has more room to spare than the choice, and a tie goes to the first. How
-  that room is measured is only tested.
-- `bore` considers every fit of the sweep, the maker's and no other, and runs every listed oil in every
-  duty at just the clearances given above. It refuses a job whose maker's fit isn't inside the sweep.
-  If any fit is acceptable, one is given, and a rejected one never is.
-- If any oil is acceptable over the maker's fit, that fit is given, and no acceptable oil has more room
-  to spare over it. Otherwise, or without `maker_um`, no acceptable fit has more room than the one given.
-  A tie goes to the first oil, then the tightest fit. How a fit's room is measured is only tested.
-- Every bore between the two sizes lies in that fit, and they're the widest sizes in whole micrometers
-  that do. Everything that was tried with its oil, from its start to the renewal limit, meets both
-  limits in every duty, and that's so of no looser limit that was tried.
-- The report of `bore` names that oil, fit and renewal limit, and any maker's clearance. The film and
-  temperature that are worked out for it are the worst that were found with that oil in that fit, in
-  any duty. Writing them and the sizes out is only tested.
-- A duty's figures are at a temperature inside the oil's table, and their viscosity comes from the two
-  rows around it. The curve between those rows is only tested.
-- A duty's film, friction, flow and pressures are those of one film, solved at that viscosity, at
-  the warm clearance that its own temperature gives, and at the duty's speed and supply. Laying out
-  its grooves, solving it, adding up its force and drag, and the angle that's shown are only tested.
-- A duty whose warm clearance is under 1 um at the supply's temperature is rejected as seized. So is
-  one that's fed colder than its oil's table, if it's under 1 um where the table begins. Without a
-  `shop`, none is.
-- The first lines of `choose` name the oil, clearance and range that were found. The first line of
-  `solve` says "acceptable" just when every duty meets both limits.
+**They cover only the clearances that were tried.** Between two of those, the film can be thinner than
+`bore` says, or too thin, as it sometimes is with the load near a groove. Use a smaller `step` there.
+
+Below, *acceptable* means that every duty has figures, with a film that meets the roughness limit and
+a temperature that meets the heat limit.
+
+Proved of `choose`:
+- It runs every listed oil at every clearance of the sweep, once and in every duty, and nothing else.
+- If anything that was tried is acceptable, there's a choice. The choice is acceptable, and so is its
+  range, which stops only at a rejected clearance or the sweep's end.
+- Nothing acceptable has more room to spare than the choice. A tie goes to the first oil, then the
+  tightest clearance.
+
+Proved of `bore`:
+- It considers just the sweep's fits and the maker's. It runs every listed oil in every duty, at the
+  sweep's clearances and at each fit's start, loosest new and worn clearance.
+- It refuses a job whose maker's fit isn't inside the sweep.
+- If any of those fits is acceptable, one is given. A rejected one never is.
+- If any oil is acceptable over the maker's fit, that fit is given, with the acceptable oil that has
+  the most room to spare over it. Otherwise, or without `maker_um`, no acceptable fit has more room than
+  the one given. A tie goes to the first oil, then the tightest fit.
+- Every bore between the two sizes lies in the given fit, and no other size in whole micrometers does.
+- The given oil is acceptable from the fit's start to the renewal limit. The next looser clearance that
+  was tried, if there is one, is rejected.
+- The fit's worst film and temperature are the worst that were found with that oil in that fit, in any duty.
+
+Proved of each duty:
+- No pressure in its film, nor the lowest in its figures, is below the cavitation pressure. The solver
+  raises a lower one to it, and it's only tested that this hides no real suction.
+- Its temperature is inside the oil's table, and its viscosity comes from the two rows around that
+  temperature. The curve between those rows is only tested.
+- Its film, friction, flow and pressures are those of one film, solved at that viscosity, at the warm
+  clearance that its own temperature gives, and at its speed and supply. Laying out the grooves,
+  solving the film, adding up its force and drag, and the angle that's shown are only tested.
+- It's rejected as seized if its warm clearance is under 1 um at the supply's temperature, or at the
+  start of the oil's table if it's fed colder than that. Without a `shop`, no duty is rejected as seized.
+
+Proved of the report:
+- The first lines of `choose` name the oil, clearance and range that were found. Those of `bore` name
+  the oil, fit and renewal limit, and any maker's clearance. The first line of `solve` says
+  "acceptable" just when its oil and clearance are.
 - Rounding never makes the film thicker or the oil cooler, and never takes either, or the lowest
-  pressure, across a limit that it meets. Writing those numbers into the table is only tested.
+  pressure, across a limit that it meets.
 - Once there's an answer, its report is all that's printed, and the exit code is 0 if it's acceptable
   and 1 if not, or 3 if writing failed. A job that's refused prints no report, and exits with 2.
 
@@ -149,6 +158,8 @@ Only tested:
 - That a duty which could run steadily gets figures, and that a rejected one gets the right reason.
   A few do end with "no steady balance was found", most often with the load on the only groove.
   Whether a closing gap settles or seizes is compared with a plain warm-up in small steps.
+- The default sweep, and how room to spare is measured, for a clearance or for a fit.
 - That `maker_um` changes nothing in `solve` and `choose`.
-- Reading the command line and the job, and the rest of the report. Its tables are read back from the
-  text, and compared with what was found.
+- That the sizes, film, temperature and other figures in a report are the ones that were worked out,
+  rounded as above. That includes the worst film and temperature of `bore`.
+- Reading the command line and the job, which reason a refusal gives, and the rest of the report.
