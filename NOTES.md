@@ -1,9 +1,7 @@
 # Notes
 
 ## Open questions
-- **What if no oil is acceptable over the maker's fit?** The ticket says to prefer that fit, but rules 2
-  and 8 outrank it. So the best of the other fits is given, with exit code 0. The maker's clearance is
-  still printed after the cold one, and no line says that its fit was rejected, or why.
+None.
 
 ## Rules that must always hold
 1. The film's pressure is never below the cavitation pressure that I stated.
@@ -20,6 +18,11 @@
 8. If any fit is acceptable, I'm given one.
 9. The sizes, figures and renewal limit that I'm given all belong to one fit and one oil.
 10. A job without `maker_um` gets the answer that it would if there were no such field.
+11. Every fine step from my fit's start to its renewal limit is acceptable in every duty.
+12. A duty is judged at the first temperature at which its warming oil sheds its heat, however far the
+    table goes beyond that.
+13. If no oil is acceptable over the maker's fit, I'm given the best other fit, with exit code 0. If my
+    fit isn't the maker's, I'm told why.
 
 ## Other rules
 - The film's thickness and the oil's temperature are both limits, and the choice is the one with the
@@ -72,10 +75,20 @@
 - Bores are rounded into the fit, to 0.001 mm, and an exact size isn't moved. So a tolerance of 1 um
   may leave just one size.
 - A fit's film is shown rounded down to a tenth, and its oil up to a degree, but not past a limit.
+- A fit is also judged at every multiple of the fine step, which is the diameter in millimeters over 20,
+  rounded down, in micrometers, and at least 1. Those start no fits, and `choose` doesn't try them.
+- Only if no usual fit is acceptable, a fit may also start at a usual fit's loosest new or worn clearance,
+  if it ends inside the sweep. The maker's fit is one of the usual ones.
+- If no fit is acceptable, the table has the sweep and the usual fits' own clearances. Beyond those, it
+  has only what was tried to rule a fit out.
+- Cold never changes the choice. If the sleeve grows more than the shaft, and the fit's start would be
+  under 1 um at -40 C, a last line gives the lowest whole degree at which it's at least 1 um.
 
 ### With a `maker_um`
 - The maker's fit is given whenever an oil is acceptable over it, however much more room the others have.
 - What's tried for the maker's fit also counts for any other fit that covers it, and for the renewal limit.
-- If no fit is acceptable, the report doesn't mention the maker's clearance. Its table has all that was tried.
+- If another fit is given, each oil gets a line, in the listed order, with its tightest rejected clearance
+  in the maker's fit, fine steps included, and the verdict as the table words it.
+- If no fit is acceptable, the report doesn't mention the maker's clearance.
 - Every command refuses a `maker_um` that isn't a whole number from 1 to 1,000,000. Only `bore` refuses
   one whose fit is outside the sweep, after its other refusals. That covers one over 2% of the diameter.
