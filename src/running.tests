@@ -439,3 +439,21 @@ test "a shaft that a load crushes isn't said to seize, if its oil settles first"
   setup.duty = Duty { name: "crawl", load_n: 1e6, speed_rpm: 0.1 }
   expect setup.run(rough) == :troubled(:collapses)
 }
+
+// A belt pulls the shaft up, near the only groove. The supply holds it near the center in cool oil,
+// but in hot oil it's caught on the groove, and all but shuts it.
+fn belt_driven() -> Setup {
+  var setup = pump()
+  setup.bearing.length_mm = 150.0
+  setup.bearing.grooves = [Groove { center_deg: 180.0, arc_deg: 20.0, length_mm: 110.0 }]
+  setup.supply = Supply { pressure_kpa: 200.0, temperature_c: 45.0, cavitation_kpa: 0.0 }
+  setup.oil.density_kg_m3 = 870.0
+  setup.clearance_um = 200
+  setup.duty = Duty { name: "belt", load_n: 1400.0, speed_rpm: 300.0, load_deg: 165.0 }
+  setup
+}
+
+test "a bearing that settles at 49 C isn't judged at a second balance, at 91 C" {
+  figures = steady(belt_driven(), grid.standard)
+  expect figures.temperature_c.is_near(49.0, 0.05) and figures.film_um.is_near(96.6, 0.05)
+}
