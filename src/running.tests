@@ -457,3 +457,27 @@ test "a bearing that settles at 49 C isn't judged at a second balance, at 91 C" 
   figures = steady(belt_driven(), grid.standard)
   expect figures.temperature_c.is_near(49.0, 0.05) and figures.film_um.is_near(96.6, 0.05)
 }
+
+// On rough cells this shaft is caught at about 52 C. The warmer the supply, the shorter the stretch
+// before that in which the oil sheds its heat, until there's none.
+test "a duty gets its first balance, however short the stretch and whichever way its gap goes" (
+  supply: u8,
+  load: u8,
+  growth: u8,
+  table_end: u8,
+) {
+  set_time_limit(120s)
+  var setup = belt_driven()
+  setup.supply.temperature_c = between(45.0, 49.0, supply)
+  setup.duty.load_n = between(1380.0, 1420.0, load)
+  setup.shop = cut_cold(200, 11.7, [11.7, 10.5, 11.6, 13.0][growth % 4]).shop
+  setup.oil = oil_between((40.0, 46.0), [(100.0, 6.8), (70.0, 14.9), (150.0, 2.9)][table_end % 3])
+  var warm_c = setup.supply.temperature_c
+  while setup.spare_cooling(setup.try_at(warm_c, rough)) < 0.0 {
+    warm_c += 0.2
+    if warm_c > 54.0 { return }
+  }
+
+  // The claims say that it's a balance, so it's enough that it isn't a later one.
+  expect setup.run(rough) is :steady(figures) and figures.temperature_c < warm_c + 0.02
+}
