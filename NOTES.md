@@ -49,8 +49,9 @@ None.
 - Where several places would carry the load, the shaft takes the first that it reaches as it lifts
   off the wall, from where its load presses it. Only that place is judged, though a jolt or another
   duty might put a lightly loaded shaft over a groove, on a far thinner film.
-- Before a duty is said to run hotter than its table, its oil is warmed in steps of 2 C plus a
-  twentieth of its rise, for as long as the shaft floats, in case it sheds its heat on the way.
+- Every duty's oil is warmed in steps that shrink as its heat nears a balance, down to about 0.1 C. It
+  may pass a stretch of cooling that's shorter than that, and balances within 0.5 C aren't told apart.
+  Where the shaft finds no rest, the oil goes on warming, in steps of 2 C plus a twentieth of its rise.
 - The thinnest film is measured to the bore, even where it falls on a groove.
 - Viscosity between rows follows the ASTM D341 chart. Density and specific heat don't change with heat.
 - A broken film drags as a whole one would, and a groove doesn't drag.
@@ -65,8 +66,8 @@ None.
 ### With a `shop`
 - The figures and the turbulence check use the warm clearance unrounded. It's shown to the nearest
   tenth, and the 2% limit doesn't apply to it.
-- A gap that closes may balance at two temperatures. The duty gets the first that it reaches as it
-  warms, in steps that take at most an eighth of the gap, and less as the heat nears a balance.
+- A gap that closes is also warmed in steps that take at most an eighth of the gap, and less as the
+  heat nears a balance.
 - The shaft would seize if the warm clearance is under 1 um at the supply's temperature, or falls
   under it before the oil settles or its table ends. That reason comes before any other.
 - A gap that closes before the oil's table begins is also "the shaft would seize", though oil that's

@@ -17,6 +17,12 @@ const rough = Resolution { around: 24, along: 3 }
 // Taylor's number, above which the oil forms vortices and the Reynolds equation no longer holds.
 const laminar_limit = 41.3
 
+// Balances that are closer together than this aren't told apart.
+const same_balance_c = 0.5
+
+// The oil may pass a stretch in which it sheds its heat, if that's shorter than this.
+const shortest_step_c = 0.1
+
 // With less of a warm clearance than this, the shaft seizes.
 const tightest_um = 1.0
 
@@ -86,8 +92,7 @@ pub fn Setup.run(self, resolution: Resolution = grid.standard) -> Run {
   if @seizes_at(@supply.temperature_c) { return :troubled(:seizes) }
   if @supply.temperature_c > @oil.hottest_c() { return :troubled(:above_table) }
   if @seizes_at(@lowest_c()) { return :troubled(:seizes) }
-  guess_c = @guess_c(resolution) catch film.Unsettled(_) { @usual_c() }
-  (outcome, trial) = @balance_heat(resolution, guess_c) catch film.Unsettled(_) {
+  (outcome, trial) = @first_balance(resolution) catch film.Unsettled(_) {
     return :troubled(:unsettled)
   }
 
@@ -160,40 +165,90 @@ fn Setup.highest_c(self) -> F64 {
 
 fn Setup.usual_c(self) -> F64 { @supply.temperature_c + 15.0 }
 
-// A temperature near the balance.
-fn Setup.guess_c(self, resolution: Resolution) -> F64 {
-  if @closing_um_per_c() > 0.0 { return @close_up_c(resolution) }
-  (outcome, trial) = @balance_heat(rough, @usual_c())
-  if outcome is :above { @warm_up_c(resolution) } else { trial.temperature_c }
-}
+// A flow may fall off in hot oil, and then a search can leap the first stretch where it's enough.
+// So whatever the search finds, the oil is then warmed up to there, in case it settles on the way.
+fn Setup.first_balance(self, resolution: Resolution) -> (roots.Outcome, Trial) {
+  claim if succeeds { @allows(result.1) and @is_solved(result.1, resolution) }
+  claim if succeeds and result.0 is :found { @spare_cooling(result.1).abs() <= 1e-3 }
 
-// A flow may fall off in hot oil, and then a search can leap the only stretch where it's enough. So
-// this warms the oil in small steps, until it sheds its heat, the shaft sinks or the table ends.
-fn Setup.warm_up_c(self, resolution: Resolution) -> F64 {
-  var temperature_c = @lowest_c()
-  while temperature_c < @oil.hottest_c() {
-    trial = @try_at(temperature_c, resolution)
-    if trial.rest.outcome is not :floats { break }
-    if @spare_cooling(trial) >= 0.0 { return temperature_c }
-    temperature_c += @warming_step_c(temperature_c)
+  guess = @guess(resolution) catch film.Unsettled(_) {
+    Guess { near_c: @usual_c(), not_below_c: @lowest_c() }
   }
 
-  @oil.hottest_c()
+  found = @balance_heat(resolution, guess.near_c) catch film.Unsettled(unsettled) {
+    shed_c = @warm_up_c(resolution, guess.not_below_c, @highest_c()) else fail unsettled
+    return @balance_heat(resolution, shed_c)
+  }
+
+  until_c = found.1.temperature_c - same_balance_c
+  shed_c = @warm_up_c(resolution, guess.not_below_c, until_c) else return found
+
+  // A search that starts with cooling to spare only looks at colder oil.
+  @balance_heat(resolution, shed_c)
+}
+
+// Of where a balance is, and of where the first can't be.
+data Guess { near_c: F64, not_below_c: F64 }
+
+fn Setup.guess(self, resolution: Resolution) -> Guess {
+  if @closing_um_per_c() > 0.0 { return @close_up(resolution) }
+  (_, trial) = @balance_heat(rough, @usual_c())
+  Guess { near_c: trial.temperature_c, not_below_c: @lowest_c() }
 }
 
 // A gap that closes chokes the flow, so the stretch where it's enough may be a very short one. Each
 // step takes just a small share of the gap, and a smaller one when the heat all but balances. This
 // goes on with a shaft that has sunk, which a tighter gap may lift.
-fn Setup.close_up_c(self, resolution: Resolution) -> F64 {
-  var temperature_c = @lowest_c()
+fn Setup.close_up(self, resolution: Resolution) -> Guess {
+  var temperature_c = @lowest_c(), not_below_c = @lowest_c()
   while temperature_c < @highest_c() {
-    spare = @spare_cooling(@try_at(temperature_c, resolution))
-    if spare >= 0.0 { return temperature_c }
+    trial = @try_at(temperature_c, resolution)
+    spare = @spare_cooling(trial)
+    if spare >= 0.0 { return Guess { near_c: temperature_c, not_below_c } }
+    if temperature_c <= not_below_c { not_below_c = temperature_c + @safe_step_c(trial) }
     lost_um = (-spare / 8.0).clamp(0.005, 0.125) * @warm_clearance_um(temperature_c)
     temperature_c += min(@warming_step_c(temperature_c), lost_um / @closing_um_per_c())
   }
 
-  @highest_c()
+  Guess { near_c: @highest_c(), not_below_c }
+}
+
+// Returns the first temperature on the way at which the oil sheds its heat. Nothing is known of the
+// heat where the shaft finds no rest, so the oil just goes on warming.
+fn Setup.warm_up_c(self, resolution: Resolution, from_c: F64, until_c: F64) -> F64? {
+  var temperature_c = from_c
+  while temperature_c < until_c {
+    tried: Trial? = @try_at(temperature_c, resolution) catch film.Unsettled(_) { none }
+    if tried is some(trial) and trial.rest.outcome is not :unbalanced {
+      if @spare_cooling(trial) >= 0.0 { return temperature_c }
+      temperature_c += @safe_step_c(trial)
+    } else {
+      temperature_c += @warming_step_c(temperature_c)
+    }
+  }
+
+  none
+}
+
+// How far oil that's short of cooling can warm before it might have enough. So the steps are long
+// where the heat is far from a balance, and shrink as it nears one.
+fn Setup.safe_step_c(self, trial: Trial) -> F64 {
+  var step_c = 6.0 * @warming_step_c(trial.temperature_c)
+  while step_c > shortest_step_c and @might_shed_by(trial, trial.temperature_c + step_c) {
+    step_c *= 0.9
+  }
+
+  step_c
+}
+
+// Friction falls with the viscosity and as the gap opens, and the supply's flow grows with the
+// gap's cube over the viscosity. The extra half power allows for the shaft's moving off center.
+fn Setup.might_shed_by(self, trial: Trial, warmer_c: F64) -> Bool {
+  warmer_cst = @oil.cst_at(min(warmer_c, @oil.hottest_c())) else panic("it's inside the table")
+  opening = max(@warm_clearance_um(warmer_c) / @warm_clearance_um(trial.temperature_c), 1.0)
+  gain = (trial.viscosity_cst / warmer_cst).pow(2.5) * opening.powi(4)
+  carried_w = @watts_per_degree(trial) * (warmer_c - @supply.temperature_c)
+  gain * carried_w >= trial.torque_nm * @radians_per_s()
 }
 
 fn Setup.warming_step_c(self, from_c: F64) -> F64 { 2.0 + 0.05 * (from_c - @supply.temperature_c) }
@@ -224,32 +279,20 @@ fn Setup.balance_heat(self, resolution: Resolution, guess_c: F64) -> (roots.Outc
 // and one more degree's worth, so that a bearing which barely warms can settle too. Oil that
 // flows backward, from the ends to a groove, never makes a balance.
 fn Setup.spare_cooling(self, trial: Trial) -> F64 {
-  watts_per_degree = trial.flow_l_min / 60_000.0 * @oil.density_kg_m3 * @oil.specific_heat_j_kg_k
+  watts_per_degree = @watts_per_degree(trial)
   carried_w = watts_per_degree * (trial.temperature_c - @supply.temperature_c)
   friction_w = trial.torque_nm * @radians_per_s()
   (carried_w - friction_w) / (friction_w.abs() + max(watts_per_degree, 0.0))
 }
 
+fn Setup.watts_per_degree(self, trial: Trial) -> F64 {
+  trial.flow_l_min / 60_000.0 * @oil.density_kg_m3 * @oil.specific_heat_j_kg_k
+}
+
 fn Setup.try_at(self, temperature_c: F64, resolution: Resolution) -> Trial {
   claim if succeeds { @allows(result) }
-  claim if succeeds {
-    @oil.cst_at(result.temperature_c) is some(cst) and identical(cst, result.viscosity_cst)
-  }
-
-  claim if succeeds {
-    given = @stated_pressures(result.temperature_c, result.viscosity_cst)
-    shaft.find_rest(@bearing.sleeve(@duty), @stated_load(), given, resolution) returns rest
-      and identical(rest, result.rest)
-  }
-
   claim if succeeds { identical(result.temperature_c, temperature_c) }
-  claim if succeeds {
-    volume =
-      (@bearing.diameter_mm / 2000.0).powi(2) * (@stated_clearance_um(temperature_c) * 0.5e-6)
-    speed = @duty.speed_rpm.abs() * tau / 60.0
-    identical(result.torque_nm, result.rest.film.torque() * volume)
-      and identical(result.flow_l_min, result.rest.film.end_flow * speed * volume / 2.0 * 60_000.0)
-  }
+  claim if succeeds { @is_solved(result, resolution) }
 
   viscosity_cst = @oil.cst_at(temperature_c) else panic("the search stays inside the table")
   pascal_seconds = viscosity_cst * 1e-6 * @oil.density_kg_m3
@@ -328,6 +371,23 @@ spec fn Setup.stated_pressures(self, temperature_c: F64, viscosity_cst: F64) -> 
     supply: @supply.pressure_kpa * 1000.0,
     cavitation: @supply.cavitation_kpa * 1000.0,
   }
+}
+
+// The trial's viscosity, film, torque and flow are those of its own temperature.
+spec fn Setup.is_solved(self, trial: Trial, resolution: Resolution) -> Bool {
+  given = @stated_pressures(trial.temperature_c, trial.viscosity_cst)
+  volume =
+    (@bearing.diameter_mm / 2000.0).powi(2) * (@stated_clearance_um(trial.temperature_c) * 0.5e-6)
+  speed = @duty.speed_rpm.abs() * tau / 60.0
+  @oil.cst_at(trial.temperature_c) is some(cst)
+    and identical(cst, trial.viscosity_cst)
+    and shaft.find_rest(@bearing.sleeve(@duty), @stated_load(), given, resolution) returns rest
+    and identical(rest, trial.rest)
+    and (rest.outcome is not :floats
+      or (shaft.is_in_balance(rest.film, @stated_load())
+        and rest.film.position.eccentricity <= 0.999))
+    and identical(trial.torque_nm, trial.rest.film.torque() * volume)
+    and identical(trial.flow_l_min, trial.rest.film.end_flow * speed * volume / 2.0 * 60_000.0)
 }
 
 // The figures are those of a film that's solved at their own viscosity and warm clearance. It

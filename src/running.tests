@@ -114,7 +114,7 @@ test "any job that can be read has sound figures or a reason, however odd its nu
   duty: Duty,
   shop: Shop?,
 ) {
-  set_time_limit(120s)
+  set_time_limit(480s)
   if length_mm == groove.length_mm { return }
   bearing = Bearing {
     ..pump().bearing,
@@ -265,6 +265,7 @@ test "an ordinary bearing that's fed from above always has figures" (
   speed: u8,
   is_reversed: Bool,
 ) {
+  set_time_limit(480s)
   diameter_mm = between(20.0, 300.0, size)
   length_mm = diameter_mm * between(0.5, 1.5, slenderness)
   groove = Groove { center_deg: 180.0, arc_deg: 20.0, length_mm: 0.7 * length_mm }
