@@ -1,0 +1,47 @@
+#!/bin/sh
+# Tests which fit the built program, $PROGRAM, gives for whole jobs, and what it says of it.
+set -eu
+
+vg46='{"name": "VG 46", "density_kg_m3": 870,
+       "viscosity": [{"temperature_c": 40, "cst": 46}, {"temperature_c": 100, "cst": 6.8}]}'
+stainless='"shaft_growth_um_m_k": 17, "sleeve_growth_um_m_k": 10.5'
+
+# Runs bore on the pump's bearing with the parts that are set, and saves what it prints in the file
+# out. It takes the exit code to expect.
+bore() {
+  cat > job.json <<END
+{"bearing": {"diameter_mm": 100, "length_mm": 80, "shaft_ra_um": 0.4, "sleeve_ra_um": 0.8,
+             "grooves": [{"center_deg": 90, "arc_deg": 20, "length_mm": 60},
+                         {"center_deg": 270, "arc_deg": 20, "length_mm": 60}]},
+ "supply": {"pressure_kpa": 100, "temperature_c": $supply_c, "cavitation_kpa": 0},
+ "limits": {$limits}, "clearances_um": {$sweep}, "shop": {$shop},
+ "duties": [$duties], "oils": [$oils]}
+END
+  code=0
+  "$PROGRAM" bore job.json > out || code=$?
+  [ "$code" = "$1" ] || { echo "expected exit code $1, but got $code: $(cat out)"; exit 1; }
+}
+
+# With the load near a groove, the film is thinnest between two of the sweep's clearances.
+supply_c=45
+limits='"max_temperature_c": 75'
+sweep='"from": 135, "to": 300, "step": 30'
+shop="$stainless"', "tolerance_um": 30, "wear_um": 60, "maker_um": 135'
+duties='{"name": "full load", "load_n": 25050, "speed_rpm": 1500, "load_deg": 55}'
+oils=$vg46
+bore 0
+grep -q '^That is a cold clearance of 195 to 225 um' out || { cat out; exit 1; }
+
+# Here it's too thin just past the fit.
+limits='"max_temperature_c": 75, "roughness_factor": 4.1'
+sweep='"from": 121, "to": 283, "step": 54'
+shop="$stainless"', "tolerance_um": 3, "wear_um": 0, "maker_um": 121'
+duties='{"name": "full load", "load_n": 25000, "speed_rpm": 1500, "load_deg": 55}'
+bore 0
+diff - out <<'END'
+Bore to between 100.121 and 100.124 mm at 20 C, and use VG 46.
+That is a cold clearance of 121 to 124 um.
+The maker's clearance is 121 um.
+From new to 124 um, the film is at least 4.92 um and the oil at most 73 C.
+Renew the bearing before it wears past 125 um.
+END
