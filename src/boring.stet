@@ -37,6 +37,19 @@ pub fn choose(job: Job, allowed: [Fit], resolution: Resolution = grid.standard) 
     }
   }
 
+  // Every fine step from the fit's start to its renewal limit was run, and passes in every duty.
+  claim if result.best is some(best) {
+    every clearance_um in best.fit.start_um..=best.renewal_um(job, result.tried) {
+      if fits.is_fine_step(job.bearing.diameter_mm, clearance_um) {
+        any candidate in result.tried {
+          candidate.oil == best.oil
+            and candidate.clearance_um == clearance_um
+            and every run in candidate.runs { meets_limits(job, run) }
+        }
+      }
+    }
+  }
+
   tried = choice.try_every_oil(job, fits.clearances_to_try(job.sweep(), allowed), resolution)
   Boring { best: find_preferred(job, allowed, tried), tried }
 }

@@ -82,6 +82,11 @@ pub fn clearances_to_try(sweep: Sweep, fits: [Fit]) -> List<Clearance> {
   clearances
 }
 
+// A multiple of the diameter in millimeters over 20, rounded down, and at least 1.
+pub spec fn is_fine_step(diameter_mm: Millimeters, clearance_um: Int) -> Bool {
+  clearance_um % max(diameter_mm.floor().to_int_clamped(0, 100_000) / 20, 1) == 0
+}
+
 // The smallest and the largest bore to cut, in whole micrometers.
 pub fn Fit.bores_um(self, diameter_mm: Millimeters) -> (Int, Int) {
   // Any bore between the two leaves a clearance in the fit, and no other whole one does.
