@@ -1,11 +1,15 @@
 // Picks the oil and the fit that have the most room to spare, from new to worn. The maker's fit
 // comes before the others.
+import parallel
 import ./bearings { Clearance }
 import ./candidates { Candidate, meets_limits }
 import ./choice { is_in_order }
 import ./fits { Fit }
 import ./grid { Resolution }
 import ./jobs { Job }
+
+// Outside a fit, the first rejected clearance ends the search, so only a few are tried at once.
+const batch_size = 8
 
 // `oil` is a position in the job's list.
 pub data Offer { oil: Size, fit: Fit }
@@ -15,9 +19,19 @@ pub data Boring { tried: List<Candidate>, best: Offer? }
 
 pub fn choose(job: Job, allowed: [Fit], resolution: Resolution = grid.standard) -> Boring {
   proved require fits.go_from_tight_to_loose(allowed)
+  proved require every fit in allowed {
+    job.sweep().from <= fit.start_um and fit.worn_um <= job.sweep().to
+  }
 
-  // Every listed oil is run in every duty at each clearance that's to be tried, and at no other.
-  claim choice.is_complete(job, fits.clearances_to_try(job.sweep(), allowed), result.tried)
+  // Every listed oil is run in every duty at each clearance that's to be tried. All else that's
+  // tried is a fine step.
+  claim every oil in 0..job.oils.size {
+    every clearance_um in fits.clearances_to_try(job.sweep(), allowed) {
+      was_tried(result.tried, oil, clearance_um)
+    }
+  }
+
+  claim every candidate in result.tried { is_judged(job, allowed, candidate.clearance_um) }
   claim every candidate in result.tried { candidate.is_run_in_every_duty(job, resolution) }
   claim is_in_order(result.tried)
   claim is_preferred(job, allowed, result.tried, result.best)
@@ -50,8 +64,78 @@ pub fn choose(job: Job, allowed: [Fit], resolution: Resolution = grid.standard) 
     }
   }
 
-  tried = choice.try_every_oil(job, fits.clearances_to_try(job.sweep(), allowed), resolution)
-  Boring { best: find_preferred(job, allowed, tried), tried }
+  // Nothing that counts is left untried, from the fit's start to the first rejected clearance.
+  claim if result.best is some(best) {
+    best.is_tried_up_to(job, allowed, result.tried, job.sweep().to)
+  }
+
+  var tried = choice.try_every_oil(job, fits.clearances_to_try(job.sweep(), allowed), resolution)
+  loop {
+    best = find_preferred(job, allowed, tried)
+    batch = next_batch(job, allowed, tried, best) else return Boring { tried, best }
+    more = parallel.map(batch.clearances, um => candidates.assess(job, batch.oil, um, resolution))
+    for candidate in more { add_in_order(edit tried, candidate) }
+  }
+}
+
+spec fn is_judged(job: Job, allowed: [Fit], clearance_um: Int) -> Bool {
+  fits.is_judged(job.sweep(), allowed, job.bearing.diameter_mm, clearance_um)
+}
+
+fn was_tried(tried: [Candidate], oil: Int, clearance_um: Int) -> Bool {
+  tried.any(candidate => candidate.oil == oil and candidate.clearance_um == clearance_um)
+}
+
+fn add_in_order(edit tried: List<Candidate>, candidate: Candidate) {
+  place = (candidate.oil, candidate.clearance_um)
+  at = tried.find_where(other => (other.oil, other.clearance_um) > place) else tried.size
+  tried.insert(at, candidate)
+}
+
+// Clearances at which one oil is still to be tried.
+data Batch { oil: Size, clearances: List<Clearance> }
+
+// Trying more can only make an offer worse. So it's enough to try the one that leads, and the
+// answer is known once that has nothing left to try.
+fn next_batch(job: Job, allowed: [Fit], tried: [Candidate], leader: Offer?) -> Batch? {
+  best = try leader
+  judged = fits.clearances_to_judge(job.sweep(), allowed, job.bearing.diameter_mm)
+  in_fit = best.untried(job, judged, tried, best.fit.worn_um)
+  if not in_fit.is_empty() { return Batch { oil: best.oil, clearances: in_fit } }
+  beyond = best.untried(job, judged, tried, job.sweep().to)
+  if beyond.is_empty() { return none }
+  Batch { oil: best.oil, clearances: copy beyond.first_items(batch_size) }
+}
+
+spec fn Offer.is_tried_up_to(
+  self,
+  job: Job,
+  allowed: [Fit],
+  tried: [Candidate],
+  loosest_um: Int,
+) -> Bool {
+  every clearance_um: Clearance {
+    if is_judged(job, allowed, clearance_um)
+        and @fit.start_um <= clearance_um <= loosest_um
+        and @holds_up_to(job, tried, clearance_um) {
+      was_tried(tried, @oil, clearance_um)
+    }
+  }
+}
+
+// Those from the fit's start to `loosest_um` that come before any rejected clearance.
+fn Offer.untried(
+  self,
+  job: Job,
+  judged: [Clearance],
+  tried: [Candidate],
+  loosest_um: Int,
+) -> List<Clearance> {
+  judged.filter(clearance_um => {
+    @fit.start_um <= clearance_um <= loosest_um
+      and not was_tried(tried, @oil, clearance_um)
+      and @is_acceptable_up_to(job, tried, clearance_um)
+  })
 }
 
 pub fn Offer.covers(self, candidate: Candidate) -> Bool {
@@ -67,10 +151,14 @@ pub spec fn Offer.holds_up_to(self, job: Job, tried: [Candidate], loosest_um: In
   }
 }
 
-fn Offer.is_acceptable(self, job: Job, tried: [Candidate]) -> Bool {
-  claim result == @holds_up_to(job, tried, @fit.worn_um)
+fn Offer.is_acceptable_up_to(self, job: Job, tried: [Candidate], loosest_um: Int) -> Bool {
+  claim result == @holds_up_to(job, tried, loosest_um)
 
-  tried.all(candidate => not @covers(candidate) or candidate.is_acceptable(job))
+  tried.all(candidate => {
+    candidate.oil != @oil
+      or not (@fit.start_um <= candidate.clearance_um <= loosest_um)
+      or candidate.is_acceptable(job)
+  })
 }
 
 // That of its worst clearance.
@@ -123,7 +211,7 @@ fn find_best(job: Job, allowed: [Fit], tried: [Candidate]) -> Offer? {
       }
 
       offer = Offer { oil, fit }
-      if not offer.is_acceptable(job, tried) { continue }
+      if not offer.is_acceptable_up_to(job, tried, fit.worn_um) { continue }
       if best is some(so_far) and not (offer.strain(job, tried) < so_far.strain(job, tried)) {
         continue
       }

@@ -15,24 +15,49 @@ type Tens = Int where 0 <= it <= 3
 // There's a film for each oil at every 10 um from 100, whether or not that's tried.
 type Films = [[Film; 8]; 3]
 
-// The oil, the fit's start and the renewal limit.
-fn offered(films: Films, shop: Shop) -> (Int, Int, Int)? {
-  job = Job { ..pump(), shop }
-  allowed = fits.within(sweep, shop)
-  var tried = List<Candidate>()
-  for oil, of_oil in films {
-    for clearance_um in fits.clearances_to_try(sweep, allowed) {
-      runs = [run_with(50.0, 46.0), run_with(F64(of_oil[clearance_um / 10 - 10]), 46.0)]
-      tried.push(Candidate { oil, clearance_um, runs })
-    }
-  }
-
-  find_preferred(job, allowed, tried)
-    .map(best => (Int(best.oil), Int(best.fit.start_um), Int(best.renewal_um(job, tried))))
+// No multiple of the last is in the sweep.
+table FineStep | um: Int {
+  ten          | 10
+  thirty       | 30
+  too_long     | 200
 }
 
-// The same, straight from the tickets' words.
-fn plainly_offered(films: Films, shop: Shop) -> (Int, Int, Int)? {
+// The pump, with a diameter that just gives this fine step.
+fn job_with(shop: Shop, fine: FineStep) -> Job {
+  var job = Job { ..pump(), clearances_um: sweep, shop }
+  job.bearing.diameter_mm = 20.0 * F64(fine.um) + 19.9
+  job
+}
+
+// Goes as `choose` does, but looks each film up.
+fn searched(films: Films, job: Job, shop: Shop) -> Boring {
+  allowed = fits.within(sweep, shop)
+  var tried = List<Candidate>()
+  for oil in 0..3 {
+    tried += fits.clearances_to_try(sweep, allowed).map(um => looked_up(films, oil, um))
+  }
+
+  loop {
+    best = find_preferred(job, allowed, tried)
+    batch = next_batch(job, allowed, tried, best) else return Boring { tried, best }
+    for um in batch.clearances { add_in_order(edit tried, looked_up(films, batch.oil, um)) }
+  }
+}
+
+fn looked_up(films: Films, oil: Size, clearance_um: Clearance) -> Candidate {
+  runs = [run_with(50.0, 46.0), run_with(F64(films[oil][clearance_um / 10 - 10]), 46.0)]
+  Candidate { oil, clearance_um, runs }
+}
+
+// The oil, the fit's start and the renewal limit.
+fn offered(films: Films, shop: Shop, fine: FineStep = :too_long) -> (Int, Int, Int)? {
+  job = job_with(shop, fine)
+  Boring { tried, best } = searched(films, job, shop)
+  best.map(offer => (Int(offer.oil), Int(offer.fit.start_um), Int(offer.renewal_um(job, tried))))
+}
+
+// The same, straight from the tickets' words, and with every fine step tried.
+fn plainly_offered(films: Films, shop: Shop, fine: FineStep) -> (Int, Int, Int)? {
   (tolerance_um, wear_um) = (shop.tolerance_um, shop.wear_um)
   swept = [100, 120, 140, 160, 170]
   var starts = swept.filter(start => start + tolerance_um + wear_um <= 170)
@@ -43,6 +68,7 @@ fn plainly_offered(films: Films, shop: Shop) -> (Int, Int, Int)? {
       var thinnest = 8, renewal = 0
       for um in start..=170 by 10 {
         if not (swept.has(um)
+            or um % fine.um == 0
             or starts.has(um)
             or starts.has(um - tolerance_um)
             or starts.has(um - tolerance_um - wear_um)) {
@@ -68,19 +94,21 @@ test "the offer and its renewal limit are those that the ticket's words give" (
   films: Films,
   tolerance: Tens,
   wear: Tens,
+  fine: FineStep,
 ) {
   shop = shop_with(10 + 10 * tolerance, 10 * wear, none)
-  expect offered(films, shop) == plainly_offered(films, shop)
+  expect offered(films, shop, fine) == plainly_offered(films, shop, fine)
 }
 
 test "so are they with any maker's clearance that has room for its fit" (
   films: Films,
   tolerance: Tens,
   wear: Tens,
+  fine: FineStep,
 ) {
   for maker_um in 100..=160 - 10 * (tolerance + wear) by 10 {
     shop = shop_with(10 + 10 * tolerance, 10 * wear, maker_um)
-    expect offered(films, shop) == plainly_offered(films, shop)
+    expect offered(films, shop, fine) == plainly_offered(films, shop, fine)
   }
 }
 
@@ -96,13 +124,40 @@ test "the maker's fit is preferred to a roomier one, but never if it's rejected"
   expect offered([[4; 8]; 3], shop) is none
 }
 
-test "every oil is run at the sweep's clearances and at the fits' own" {
+// The oils and clearances that were tried, besides the sweep's own.
+fn extra_tries(films: Films, shop: Shop) -> List<(Int, Int)> {
+  searched(films, job_with(shop, :ten), shop).tried
+    .filter(candidate => not sweep.clearances().has(candidate.clearance_um))
+    .map(candidate => (Int(candidate.oil), Int(candidate.clearance_um)))
+}
+
+test "fine steps are tried only where they could change the answer" {
+  shop = shop_with(40, 0, none)
+  var films: Films = [[4; 8]; 3]
+  expect extra_tries(films, shop).is_empty()
+
+  // The first oil leads until 130 um rules it out. The last can't catch up with the second.
+  films = [[8, 8, 8, 4, 8, 8, 8, 8], [7; 8], [6; 8]]
+  expect extra_tries(films, shop) == [(0, 110), (0, 130), (1, 110), (1, 130), (1, 150)]
+
+  films = [[8, 8, 8, 4, 8, 8, 8, 8], [4; 8], [4; 8]]
+  expect offered(films, shop, :ten) is none and extra_tries(films, shop) == [(0, 110), (0, 130)]
+}
+
+test "every oil is run at the sweep's clearances and at the fits' own, and the best at fine steps" {
   set_time_limit(120s)
   coarse = Resolution { around: 24, along: 3 }
   job = Job { ..pump(), clearances_um: Sweep { from: 150, to: 200, step: 50 } }
   fit = Fit { start_um: 150, loosest_new_um: 160, worn_um: 185 }
   found = choose(job, [fit], coarse)
-  expect found.tried.map(candidate => candidate.clearance_um)[4..8] == [150, 160, 185, 200]
-  expect found.tried.size == 12 and found.tried[6] == candidates.assess(job, 1, 185, coarse)
-  expect found.best?.fit == fit
+  best = found.best else panic("there's an acceptable fit")
+  for oil in 0..3 {
+    expect found.tried
+        .filter(candidate => candidate.oil == oil)
+        .map(candidate => Int(candidate.clearance_um))
+      == if oil == best.oil { List.filled_by(11, at => 150 + 5 * at) } else { [150, 160, 185, 200] }
+  }
+
+  expect best.fit == fit and found.tried.has(candidates.assess(job, 1, 185, coarse))
+  expect found.tried.has(candidates.assess(job, best.oil, 195, coarse))
 }

@@ -87,6 +87,34 @@ pub spec fn is_fine_step(diameter_mm: Millimeters, clearance_um: Int) -> Bool {
   clearance_um % max(diameter_mm.floor().to_int_clamped(0, 100_000) / 20, 1) == 0
 }
 
+pub spec fn is_judged(
+  sweep: Sweep,
+  fits: [Fit],
+  diameter_mm: Millimeters,
+  clearance_um: Int,
+) -> Bool {
+  is_to_try(sweep, fits, clearance_um)
+    or (sweep.from <= clearance_um <= sweep.to and is_fine_step(diameter_mm, clearance_um))
+}
+
+// Those to try, and the sweep's fine steps, from tight to loose.
+pub fn clearances_to_judge(sweep: Sweep, fits: [Fit], diameter_mm: Millimeters) -> List<Clearance> {
+  claim every clearance_um: Clearance {
+    result.has(clearance_um) == is_judged(sweep, fits, diameter_mm, clearance_um)
+  }
+
+  whole_mm = diameter_mm.floor().to_int(0, 100_000) else panic("a diameter is in range")
+  step_um = max(whole_mm / 20, 1)
+  var clearances = clearances_to_try(sweep, fits)
+  for clearance_um in sweep.from..=sweep.to {
+    if clearance_um % step_um == 0 { clearances.push(clearance_um) }
+  }
+
+  clearances.sort()
+  clearances.dedup()
+  clearances
+}
+
 // The smallest and the largest bore to cut, in whole micrometers.
 pub fn Fit.bores_um(self, diameter_mm: Millimeters) -> (Int, Int) {
   // Any bore between the two leaves a clearance in the fit, and no other whole one does.

@@ -21,6 +21,14 @@ test "the sweep is tried, and so is each fit's loosest new and worn clearance" {
   expect clearances_to_try(sweep, within(sweep, shop_with(40, 0))) == sweep.clearances()
 }
 
+test "a fine step is the diameter over 20, rounded down, and at least 1" {
+  sweep = Sweep { from: 7, to: 13, step: 100 }
+  expect clearances_to_judge(sweep, [], each(0.01, 19.9, 39.99)) == [7, 8, 9, 10, 11, 12, 13]
+  expect clearances_to_judge(sweep, [], each(40.0, 59.99)) == [7, 8, 10, 12, 13]
+  expect clearances_to_judge(sweep, [], 63.4873) == [7, 9, 12, 13]
+  expect clearances_to_judge(sweep, [], 100_000.0) == [7, 13]
+}
+
 fn starts_with_maker(maker_um: Clearance) -> List<Clearance> {
   within(Sweep { from: 200, to: 290, step: 20 }, Shop { ..shop_with(30, 30), maker_um })
     .map(fit => fit.start_um)

@@ -251,7 +251,7 @@ test "bore rounds its sizes into the fit, and renews at the last clearance that 
         Bore to between 100.093 and 100.117 mm at 15 C, and use VG 32.
         That is a cold clearance of 80 to 105 um.
         From new to 105 um, the film is at least 5.9 um and the oil at most 67 C.
-        Renew the bearing before it wears past 165 um.
+        Renew the bearing before it wears past 170 um.
 
         """,
     }

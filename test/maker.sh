@@ -38,7 +38,7 @@ Bore to between 63.565 and 63.584 mm at 18 C, and use VG 68.
 That is a cold clearance of 77 to 97 um.
 The maker's clearance is 77 um.
 From new to 122 um, the film is at least 6.9 um and the oil at most 63 C.
-Renew the bearing before it wears past 220 um.
+Renew the bearing before it wears past 231 um.
 END
 
 # This fit starts just at the sweep's start.
@@ -48,5 +48,5 @@ Bore to between 63.558 and 63.577 mm at 18 C, and use VG 68.
 That is a cold clearance of 70 to 90 um.
 The maker's clearance is 70 um.
 From new to 115 um, the film is at least 7.1 um and the oil at most 65 C.
-Renew the bearing before it wears past 220 um.
+Renew the bearing before it wears past 231 um.
 END
