@@ -115,6 +115,38 @@ pub fn clearances_to_judge(sweep: Sweep, fits: [Fit], diameter_mm: Millimeters) 
   clearances
 }
 
+// The job doesn't say how cold the machine gets, so this stands for the coldest morning.
+const coldest_c = -40
+
+// The billionth is for rounding, which may leave a gap of just 1 um a hair short.
+spec fn Fit.is_open_at(self, shop: Shop, diameter_mm: Millimeters, degrees_c: Int) -> Bool {
+  growth = shop.sleeve_growth_um_m_k - shop.shaft_growth_um_m_k
+  F64(@start_um) + diameter_mm * growth * (F64(degrees_c) - shop.temperature_c) / 1000.0
+    >= 1.0 - 1e-9
+}
+
+// The lowest whole degree at which the fit's start leaves 1 um, if cold can close it that far.
+pub fn Fit.seizes_below_c(self, shop: Shop, diameter_mm: Millimeters) -> Int? {
+  claim (result is not none)
+    == (shop.sleeve_growth_um_m_k > shop.shaft_growth_um_m_k
+      and not @is_open_at(shop, diameter_mm, -40))
+
+  claim if result is some(lowest_c) {
+    @is_open_at(shop, diameter_mm, lowest_c)
+      and every colder_c in -40..lowest_c { not @is_open_at(shop, diameter_mm, colder_c) }
+  }
+
+  if shop.sleeve_growth_um_m_k <= shop.shaft_growth_um_m_k { return none }
+
+  // This ends by the shop's own temperature.
+  var degrees_c = coldest_c
+  while not (F64(@start_um) + shop.loosening_um(diameter_mm, F64(degrees_c)) >= 1.0 - 1e-9) {
+    degrees_c += 1
+  }
+
+  if degrees_c == coldest_c { none } else { degrees_c }
+}
+
 // The smallest and the largest bore to cut, in whole micrometers.
 pub fn Fit.bores_um(self, diameter_mm: Millimeters) -> (Int, Int) {
   // Any bore between the two leaves a clearance in the fit, and no other whole one does.

@@ -63,3 +63,38 @@ test "an exact size isn't moved, and any other is, however its decimals are stor
     expect usual.bores_um(diameter_mm) == (whole_um + 80 + Int(tenths > 0), whole_um + 105)
   }
 }
+
+// The shaft is 100 mm across, so a difference of 10 in the growths is 1 um for each degree.
+fn seizes_below(start_um: Clearance, shaft_growth: F64, sleeve_growth: F64, shop_c: F64) -> Int? {
+  shop = Shop {
+    temperature_c: shop_c,
+    shaft_growth_um_m_k: shaft_growth,
+    sleeve_growth_um_m_k: sleeve_growth,
+    tolerance_um: 10,
+  }
+
+  Fit { start_um, loosest_new_um: start_um + 10, worn_um: start_um + 10 }.seizes_below_c(
+    shop,
+    100.0,
+  )
+}
+
+test seizes_below {
+  5, 11.7, 23.0, 20.0   => 17
+  52, 11.7, 23.0, 15.0  => -30
+  60, 10.0, 20.0, 20.0  => -39
+  61, 10.0, 20.0, 20.0  => none
+  1, 10.0, 20.0, 20.5   => 21
+  1, 10.0, 20.0, 1000.0 => 1000
+  1, 10.0, 20.0, -100.0 => none
+  1, 11.7, 11.7, 20.0   => none
+  1, 20.0, 10.0, -100.0 => none
+}
+
+test "a gap of just 1 um is open, however the growths' decimals are stored" {
+  for tenths in 0..300 {
+    (shaft, sleeve) = (F64(tenths) / 10.0, F64(tenths + 100) / 10.0)
+    expect seizes_below(41, shaft, sleeve, 20.0) == -20
+    expect seizes_below(61, shaft, sleeve, 20.0) is none
+  }
+}

@@ -150,6 +150,11 @@ pub fn bore_order(job: Job, shop: Shop, found: Boring) -> Text {
     result.starts_with("No listed oil is acceptable")
   }
 
+  claim if found.best is some(best)
+      and best.fit.seizes_below_c(shop, job.bearing.diameter_mm) is some(lowest_c) {
+    result.ends_with("Below {lowest_c} C the shaft may seize.\n")
+  }
+
   best = found.best else {
     whole_um = shop.tolerance_um + shop.wear_um
     return "No listed oil is acceptable over a whole fit of {whole_um} um.\n{limits(job)}\n{survey_table(job, found.tried)}"
@@ -165,6 +170,10 @@ pub fn bore_order(job: Job, shop: Shop, found: Boring) -> Text {
   text += "From new to {fit.worn_um} um, {worst_figures(job, best, found.tried)}.\n"
   text += "Renew the bearing before it wears past {renewal_um} um.\n"
   if renewal_um == job.sweep().to { text += "Nothing looser was tried.\n" }
+  if fit.seizes_below_c(shop, job.bearing.diameter_mm) is some(lowest_c) {
+    text += "Below {lowest_c} C the shaft may seize.\n"
+  }
+
   text
 }
 

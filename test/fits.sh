@@ -4,6 +4,11 @@ set -eu
 
 vg46='{"name": "VG 46", "density_kg_m3": 870,
        "viscosity": [{"temperature_c": 40, "cst": 46}, {"temperature_c": 100, "cst": 6.8}]}'
+all_oils='{"name": "VG 32",
+           "viscosity": [{"temperature_c": 40, "cst": 32}, {"temperature_c": 100, "cst": 5.4}]},
+          '$vg46',
+          {"name": "VG 68", "density_kg_m3": 875,
+           "viscosity": [{"temperature_c": 40, "cst": 68}, {"temperature_c": 100, "cst": 8.7}]}'
 stainless='"shaft_growth_um_m_k": 17, "sleeve_growth_um_m_k": 10.5'
 
 # Runs bore on the pump's bearing with the parts that are set, and saves what it prints in the file
@@ -44,4 +49,33 @@ That is a cold clearance of 121 to 124 um.
 The maker's clearance is 121 um.
 From new to 124 um, the film is at least 4.92 um and the oil at most 73 C.
 Renew the bearing before it wears past 125 um.
+END
+
+# An aluminum sleeve on hot oil runs best at a clearance that closes when it's cold.
+supply_c=80
+limits='"max_temperature_c": 100'
+sweep='"from": 5, "to": 100, "step": 5'
+shop='"shaft_growth_um_m_k": 11.7, "sleeve_growth_um_m_k": 23, "tolerance_um": 10, "wear_um": 20'
+duties='{"name": "run", "load_n": 8000, "speed_rpm": 200}'
+oils=$all_oils
+bore 0
+diff - out <<'END'
+Bore to between 100.005 and 100.015 mm at 20 C, and use VG 68.
+That is a cold clearance of 5 to 15 um.
+From new to 35 um, the film is at least 7.8 um and the oil at most 85 C.
+Renew the bearing before it wears past 100 um.
+Nothing looser was tried.
+Below 17 C the shaft may seize.
+END
+
+shop="$shop"', "maker_um": 52, "temperature_c": 15'
+bore 0
+diff - out <<'END'
+Bore to between 100.052 and 100.062 mm at 15 C, and use VG 68.
+That is a cold clearance of 52 to 62 um.
+The maker's clearance is 52 um.
+From new to 82 um, the film is at least 6.5 um and the oil at most 82 C.
+Renew the bearing before it wears past 100 um.
+Nothing looser was tried.
+Below -30 C the shaft may seize.
 END
