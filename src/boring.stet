@@ -69,6 +69,9 @@ pub fn choose(job: Job, allowed: [Fit], resolution: Resolution = grid.standard) 
     best.is_tried_up_to(job, allowed, result.tried, job.sweep().to)
   }
 
+  // If the maker's fit is passed over, every oil fails in it, and nothing tighter is left untried.
+  claim if result.best is some(best) { best.is_explained(job, allowed, result.tried) }
+
   var tried = choice.try_every_oil(job, fits.clearances_to_try(job.sweep(), allowed), resolution)
   loop {
     best = find_preferred(job, allowed, tried)
@@ -103,8 +106,21 @@ fn next_batch(job: Job, allowed: [Fit], tried: [Candidate], leader: Offer?) -> B
   in_fit = best.untried(job, judged, tried, best.fit.worn_um)
   if not in_fit.is_empty() { return Batch { oil: best.oil, clearances: in_fit } }
   beyond = best.untried(job, judged, tried, job.sweep().to)
-  if beyond.is_empty() { return none }
-  Batch { oil: best.oil, clearances: copy beyond.first_items(batch_size) }
+  if not beyond.is_empty() {
+    return Batch { oil: best.oil, clearances: copy beyond.first_items(batch_size) }
+  }
+
+  // If the maker's fit is passed over, the report says where each oil first fails in it.
+  makers = try allowed.first_where(fit => job.shop?.maker_um == fit.start_um)
+  if makers.start_um == best.fit.start_um { return none }
+  for oil in 0..job.oils.size {
+    tighter = Offer { oil, fit: makers }.untried(job, judged, tried, makers.worn_um)
+    if not tighter.is_empty() {
+      return Batch { oil, clearances: copy tighter.first_items(batch_size) }
+    }
+  }
+
+  none
 }
 
 spec fn Offer.is_tried_up_to(
@@ -119,6 +135,17 @@ spec fn Offer.is_tried_up_to(
         and @fit.start_um <= clearance_um <= loosest_um
         and @holds_up_to(job, tried, clearance_um) {
       was_tried(tried, @oil, clearance_um)
+    }
+  }
+}
+
+spec fn Offer.is_explained(self, job: Job, allowed: [Fit], tried: [Candidate]) -> Bool {
+  every makers in allowed {
+    if job.shop?.maker_um == makers.start_um and makers.start_um != @fit.start_um {
+      every oil in 0..job.oils.size {
+        not Offer { oil, fit: makers }.holds_up_to(job, tried, makers.worn_um)
+          and Offer { oil, fit: makers }.is_tried_up_to(job, allowed, tried, makers.worn_um)
+      }
     }
   }
 }
@@ -267,6 +294,23 @@ pub fn Offer.renewal_um(self, job: Job, tried: [Candidate]) -> Clearance {
 
   (_, last) = choice.acceptable_range(job, tried, worn)
   tried[last].clearance_um
+}
+
+// Returns the position of the oil's tightest rejected clearance, from this one up.
+pub fn find_rejected(job: Job, tried: [Candidate], oil: Int, from_um: Clearance) -> Size {
+  claim result < tried.size and tried[result].oil == oil and tried[result].clearance_um >= from_um
+  claim not every run in tried[result].runs { meets_limits(job, run) }
+  claim if is_in_order(tried) {
+    every other in tried {
+      if other.oil == oil and from_um <= other.clearance_um < tried[result].clearance_um {
+        every run in other.runs { meets_limits(job, run) }
+      }
+    }
+  }
+
+  tried.find_where(candidate => {
+    candidate.oil == oil and candidate.clearance_um >= from_um and not candidate.is_acceptable(job)
+  }) else panic("it's only asked of a fit that's rejected")
 }
 
 // The thinnest film and the hottest oil, in any duty and at any of the fit's tried clearances.

@@ -124,6 +124,24 @@ test "the maker's fit is preferred to a roomier one, but never if it's rejected"
   expect offered([[4; 8]; 3], shop) is none
 }
 
+test "if the maker's fit is passed over, each oil's tightest rejected clearance in it is found" (
+  films: Films,
+  thin: [Tens; 3],
+) {
+  // Each oil fails somewhere in the maker's fit, from 100 to 130 um. The first passes from 140.
+  var spoiled = films
+  for oil, at in thin { spoiled[oil][at] = 4 }
+  for edit film in spoiled[0][4..] { film = 8 }
+  shop = shop_with(30, 0, 100)
+  job = job_with(shop, :ten)
+  found = searched(spoiled, job, shop)
+  expect found.best is some(best) and best.fit.start_um != 100
+  for oil, of_oil in spoiled {
+    expect of_oil.find(4)
+      == found.tried[find_rejected(job, found.tried, oil, 100)].clearance_um / 10 - 10
+  }
+}
+
 // The oils and clearances that were tried, besides the sweep's own.
 fn extra_tries(films: Films, shop: Shop) -> List<(Int, Int)> {
   searched(films, job_with(shop, :ten), shop).tried
@@ -142,6 +160,9 @@ test "fine steps are tried only where they could change the answer" {
 
   films = [[8, 8, 8, 4, 8, 8, 8, 8], [4; 8], [4; 8]]
   expect offered(films, shop, :ten) is none and extra_tries(films, shop) == [(0, 110), (0, 130)]
+
+  // No fit is given, so there's no need to say where the maker's first fails.
+  expect extra_tries([[8, 8, 4, 8, 4, 8, 8, 8]; 3], shop_with(40, 0, 100)).is_empty()
 }
 
 test "every oil is run at the sweep's clearances and at the fits' own, and the best at fine steps" {

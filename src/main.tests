@@ -390,7 +390,8 @@ test "bore gives the maker's fit if it's acceptable, and otherwise the best othe
         stdout: """
           Bore to between 100.180 and 100.200 mm at 20 C, and use VG 32.
           That is a cold clearance of 180 to 200 um.
-          The maker's clearance is 140 um.
+          The maker's clearance is 140 um, but no listed oil is acceptable over its fit.
+            VG 32 at 140 um: the oil is too hot (full load)
           From new to 200 um, the film is at least 5.2 um and the oil at most 65 C.
           Renew the bearing before it wears past 220 um.
           Nothing looser was tried.

@@ -1,7 +1,7 @@
 // Words the results.
 import printf
 import unicode
-import ./bearings { Shop }
+import ./bearings { Clearance, Shop }
 import ./boring { Boring, Offer }
 import ./candidates { Candidate, Fault, meets_limits }
 import ./choice { Choice }
@@ -142,7 +142,7 @@ pub fn bore_order(job: Job, shop: Shop, found: Boring) -> Text {
     oil = name_of(job.oils[best.oil].name)
     sizes = "Bore to between {millimeters(smallest)} and {millimeters(largest)} mm at {written(shop.temperature_c, 0)} C, and use {oil}.\n"
     fit = "That is a cold clearance of {best.fit.start_um} to {best.fit.loosest_new_um} um.\n"
-    makers = if shop.maker_um is some(um) { "The maker's clearance is {um} um.\n" } else { "" }
+    makers = if shop.maker_um is some(um) { makers_lines(job, um, best, found.tried) } else { "" }
     life = "From new to {best.fit.worn_um} um, {worst_figures(job, best, found.tried)}.\n"
     renewal = "Renew the bearing before it wears past {best.renewal_um(job, found.tried)} um.\n"
     result.starts_with("{sizes}{fit}{makers}{life}{renewal}")
@@ -166,7 +166,7 @@ pub fn bore_order(job: Job, shop: Shop, found: Boring) -> Text {
   var text = "Bore to between {millimeters(smallest_um)} and {millimeters(largest_um)} mm "
   text += "at {written(shop.temperature_c, 0)} C, and use {name_of(job.oils[best.oil].name)}.\n"
   text += "That is a cold clearance of {fit.start_um} to {fit.loosest_new_um} um.\n"
-  if shop.maker_um is some(maker_um) { text += "The maker's clearance is {maker_um} um.\n" }
+  if shop.maker_um is some(maker_um) { text += makers_lines(job, maker_um, best, found.tried) }
   text += "From new to {fit.worn_um} um, {worst_figures(job, best, found.tried)}.\n"
   text += "Renew the bearing before it wears past {renewal_um} um.\n"
   if renewal_um == job.sweep().to { text += "Nothing looser was tried.\n" }
@@ -175,6 +175,27 @@ pub fn bore_order(job: Job, shop: Shop, found: Boring) -> Text {
   }
 
   text
+}
+
+fn makers_lines(job: Job, maker_um: Clearance, best: Offer, tried: [Candidate]) -> Text {
+  claim if best.fit.start_um == maker_um {
+    result == "The maker's clearance is {maker_um} um.\n"
+  } else {
+    result.starts_with(
+      "The maker's clearance is {maker_um} um, but no listed oil is acceptable over its fit.\n"
+    )
+  }
+
+  if best.fit.start_um == maker_um { return "The maker's clearance is {maker_um} um.\n" }
+  var reasons = ""
+  for at, oil in job.oils {
+    rejected = tried[boring.find_rejected(job, tried, at, maker_um)]
+
+    // The verdict holds the duties' names.
+    reasons += "  {name_of(oil.name)} at {rejected.clearance_um} um: {name_of(short_verdict(job, rejected))}\n"
+  }
+
+  "The maker's clearance is {maker_um} um, but no listed oil is acceptable over its fit.\n{reasons}"
 }
 
 fn millimeters(micrometers: Int) -> Text {

@@ -209,3 +209,37 @@ test "an order isn't shown past limits that it meets, and says when it reaches t
     "Nothing looser was tried.",
   ]
 }
+
+test "each oil's reason for passing over the maker's fit takes one line, whatever the names hold" {
+  var job = pump()
+  job.oils[0].name = "VG\n32"
+  job.duties[1].name = "full\nload"
+  fates: List<Fate> = [
+    :thin_first,
+    :fine,
+    :thin_and_hot,
+    :turbulent,
+    :fine,
+    :turbulent,
+    :fine,
+    :fine,
+    :fine,
+    :fine,
+    :thin_first,
+    :fine,
+  ]
+
+  tried = List.filled_by(12, at => Candidate {
+    oil: at / 4,
+    clearance_um: swept[at % 4],
+    runs: fates[at].runs(9.0),
+  })
+
+  best = Offer { oil: 1, fit: Fit { start_um: 140, loosest_new_um: 150, worn_um: 150 } }
+  expect makers_lines(job, 120, best, tried).lines() == [
+    "The maker's clearance is 120 um, but no listed oil is acceptable over its fit.",
+    "  VG\u{fffd}32 at 140 um: the film is too thin (slow roll, full\u{fffd}load); the oil is too hot (full\u{fffd}load)",
+    "  VG 46 at 120 um: the film would be turbulent (full\u{fffd}load)",
+    "  VG 68 at 140 um: the film is too thin (slow roll)",
+  ]
+}

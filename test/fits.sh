@@ -35,7 +35,15 @@ shop="$stainless"', "tolerance_um": 30, "wear_um": 60, "maker_um": 135'
 duties='{"name": "full load", "load_n": 25050, "speed_rpm": 1500, "load_deg": 55}'
 oils=$vg46
 bore 0
-grep -q '^That is a cold clearance of 195 to 225 um' out || { cat out; exit 1; }
+diff - out <<'END'
+Bore to between 100.195 and 100.225 mm at 20 C, and use VG 46.
+That is a cold clearance of 195 to 225 um.
+The maker's clearance is 135 um, but no listed oil is acceptable over its fit.
+  VG 46 at 145 um: the film is too thin (full load)
+From new to 285 um, the film is at least 5.6 um and the oil at most 57 C.
+Renew the bearing before it wears past 300 um.
+Nothing looser was tried.
+END
 
 # Here it's too thin just past the fit.
 limits='"max_temperature_c": 75, "roughness_factor": 4.1'
@@ -78,4 +86,25 @@ From new to 82 um, the film is at least 6.5 um and the oil at most 82 C.
 Renew the bearing before it wears past 100 um.
 Nothing looser was tried.
 Below -30 C the shaft may seize.
+END
+
+# In the stainless example's duties, one oil fails at the loose end of the maker's fit, and two at
+# its start.
+supply_c=45
+limits='"max_temperature_c": 75'
+sweep='"from": 140, "to": 300, "step": 60'
+shop="$stainless"', "tolerance_um": 30, "wear_um": 60, "maker_um": 150'
+duties='{"name": "slow roll", "load_n": 12000, "speed_rpm": 150},
+        {"name": "full load", "load_n": 20000, "speed_rpm": 3000, "load_deg": 15}'
+bore 0
+diff - out <<'END'
+Bore to between 100.200 and 100.230 mm at 20 C, and use VG 68.
+That is a cold clearance of 200 to 230 um.
+The maker's clearance is 150 um, but no listed oil is acceptable over its fit.
+  VG 32 at 230 um: the film is too thin (slow roll)
+  VG 46 at 150 um: the oil is too hot (full load)
+  VG 68 at 150 um: the oil is too hot (full load)
+From new to 290 um, the film is at least 7.3 um and the oil at most 70 C.
+Renew the bearing before it wears past 300 um.
+Nothing looser was tried.
 END
