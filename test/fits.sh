@@ -108,3 +108,16 @@ From new to 290 um, the film is at least 7.3 um and the oil at most 70 C.
 Renew the bearing before it wears past 300 um.
 Nothing looser was tried.
 END
+
+# The sweep's only fit starts at 120 um, where every oil is too hot. Another starts at its loosest
+# new clearance.
+sweep='"from": 120, "to": 260, "step": 60'
+shop="$stainless"', "tolerance_um": 40, "wear_um": 52'
+bore 0
+diff - out <<'END'
+Bore to between 100.160 and 100.200 mm at 20 C, and use VG 46.
+That is a cold clearance of 160 to 200 um.
+From new to 252 um, the film is at least 5.9 um and the oil at most 74 C.
+Renew the bearing before it wears past 260 um.
+Nothing looser was tried.
+END
