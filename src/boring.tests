@@ -3,6 +3,7 @@ import ./jobs { Sweep }
 import ./samples { pump, run_with }
 
 const sweep = Sweep { from: 100, to: 170, step: 20 }
+const swept = [100, 120, 140, 160, 170]
 
 fn shop_with(tolerance_um: Int, wear_um: Int, maker_um: Clearance?) -> Shop {
   Shop { shaft_growth_um_m_k: 0.0, sleeve_growth_um_m_k: 0.0, tolerance_um, wear_um, maker_um }
@@ -58,10 +59,16 @@ fn offered(films: Films, shop: Shop, fine: FineStep = :too_long) -> (Int, Int, I
 
 // The same, straight from the tickets' words, and with every fine step tried.
 fn plainly_offered(films: Films, shop: Shop, fine: FineStep) -> (Int, Int, Int)? {
+  whole_um = shop.tolerance_um + shop.wear_um
+  var usual = swept.filter(start => start + whole_um <= 170)
+  if shop.maker_um is some(maker_um) { usual.push(maker_um) }
+  ends = usual.map(start => start + shop.tolerance_um) + usual.map(start => start + whole_um)
+  plainly_best(films, shop, fine, usual)
+    else plainly_best(films, shop, fine, usual + ends.filter(start => start + whole_um <= 170))
+}
+
+fn plainly_best(films: Films, shop: Shop, fine: FineStep, starts: [Int]) -> (Int, Int, Int)? {
   (tolerance_um, wear_um) = (shop.tolerance_um, shop.wear_um)
-  swept = [100, 120, 140, 160, 170]
-  var starts = swept.filter(start => start + tolerance_um + wear_um <= 170)
-  if shop.maker_um is some(maker_um) { starts.push(maker_um) }
   var ranked = List<(Bool, Int, Int, Int, Int)>()
   for oil, of_oil in films {
     for start in starts {
@@ -109,6 +116,23 @@ test "so are they with any maker's clearance that has room for its fit" (
   for maker_um in 100..=160 - 10 * (tolerance + wear) by 10 {
     shop = shop_with(10 + 10 * tolerance, 10 * wear, maker_um)
     expect offered(films, shop, fine) == plainly_offered(films, shop, fine)
+  }
+}
+
+// Films that are drawn one by one seldom leave just a short stretch that passes.
+test "so are they when just one oil passes, over just one stretch" {
+  var films: Films = [[4; 8]; 3]
+  first = each(0..8)
+  for at in first..=each(first..8) { films[1][at] = 5 + at % 3 }
+  for tolerance_um in [10, 30] {
+    for wear_um in [0, 10, 20] {
+      for maker_um in [none, some(Clearance(110))] {
+        shop = shop_with(tolerance_um, wear_um, maker_um)
+        for fine in FineStep.all {
+          expect offered(films, shop, fine) == plainly_offered(films, shop, fine)
+        }
+      }
+    }
   }
 }
 
