@@ -1,12 +1,12 @@
 // Picks the oil and the fit that have the most room to spare, from new to worn. The maker's fit
-// comes before the others.
+// comes before the other usual ones, and those before the fallbacks.
 import parallel
 import ./bearings { Clearance }
 import ./candidates { Candidate, meets_limits }
 import ./choice { is_in_order }
 import ./fits { Fit }
 import ./grid { Resolution }
-import ./jobs { Job }
+import ./jobs { Job, Sweep }
 
 // Outside a fit, the first rejected clearance ends the search, so only a few are tried at once.
 const batch_size = 8
@@ -17,38 +17,46 @@ pub data Offer { oil: Size, fit: Fit }
 // `tried` goes an oil at a time, from tight to loose.
 pub data Boring { tried: List<Candidate>, best: Offer? }
 
-pub fn choose(job: Job, allowed: [Fit], resolution: Resolution = grid.standard) -> Boring {
-  proved require fits.go_from_tight_to_loose(allowed)
-  proved require every fit in allowed {
-    job.sweep().from <= fit.start_um and fit.worn_um <= job.sweep().to
-  }
+pub fn choose(
+  job: Job,
+  usual: [Fit],
+  fallbacks: [Fit],
+  resolution: Resolution = grid.standard,
+) -> Boring {
+  proved require lie_in_order(job.sweep(), usual), lie_in_order(job.sweep(), fallbacks)
 
-  // Every listed oil is run in every duty at each clearance that's to be tried. All else that's
-  // tried is a fine step.
+  // Every listed oil is run in every duty at each clearance that's to be tried for the usual fits.
+  // All else that's tried is a fine step, or is for a fallback once those are all rejected.
   claim every oil in 0..job.oils.size {
-    every clearance_um in fits.clearances_to_try(job.sweep(), allowed) {
+    every clearance_um in fits.clearances_to_try(job.sweep(), usual) {
       was_tried(result.tried, oil, clearance_um)
     }
   }
 
-  claim every candidate in result.tried { is_judged(job, allowed, candidate.clearance_um) }
+  claim every candidate in result.tried {
+    counts(job, usual, fallbacks, result.best, candidate.clearance_um)
+  }
+
   claim every candidate in result.tried { candidate.is_run_in_every_duty(job, resolution) }
   claim is_in_order(result.tried)
-  claim is_preferred(job, allowed, result.tried, result.best)
-  claim if job.shop?.maker_um is none { is_best(job, allowed, result.tried, result.best) }
+  claim if are_all_rejected(job, usual, result.tried) {
+    is_best(job, fallbacks, result.tried, result.best)
+  } else {
+    is_preferred(job, usual, result.tried, result.best)
+  }
+
+  claim if job.shop?.maker_um is none and not are_all_rejected(job, usual, result.tried) {
+    is_best(job, usual, result.tried, result.best)
+  }
 
   // Whatever the maker says, a rejected fit is never given, and an acceptable one is never
   // withheld.
   claim if result.best is some(best) {
     best.oil < job.oils.size
-      and allowed.has(best.fit)
+      and (usual.has(best.fit) or fallbacks.has(best.fit))
       and best.holds_up_to(job, result.tried, best.fit.worn_um)
   } else {
-    every oil in 0..job.oils.size {
-      every fit in allowed {
-        not Offer { oil, fit }.holds_up_to(job, result.tried, fit.worn_um)
-      }
-    }
+    are_all_rejected(job, usual, result.tried) and are_all_rejected(job, fallbacks, result.tried)
   }
 
   // Every fine step from the fit's start to its renewal limit was run, and passes in every duty.
@@ -66,23 +74,76 @@ pub fn choose(job: Job, allowed: [Fit], resolution: Resolution = grid.standard) 
 
   // Nothing that counts is left untried, from the fit's start to the first rejected clearance.
   claim if result.best is some(best) {
-    best.is_tried_up_to(job, allowed, result.tried, job.sweep().to)
+    best.is_tried_up_to(
+      job,
+      clearances_that_count(job, usual, fallbacks, best),
+      result.tried,
+      job.sweep().to,
+    )
   }
 
   // If the maker's fit is passed over, every oil fails in it, and nothing tighter is left untried.
-  claim if result.best is some(best) { best.is_explained(job, allowed, result.tried) }
+  claim if result.best is some(best) {
+    best.is_explained(job, usual, clearances_that_count(job, usual, fallbacks, best), result.tried)
+  }
 
-  var tried = choice.try_every_oil(job, fits.clearances_to_try(job.sweep(), allowed), resolution)
+  var tried = choice.try_every_oil(job, fits.clearances_to_try(job.sweep(), usual), resolution)
   loop {
-    best = find_preferred(job, allowed, tried)
-    batch = next_batch(job, allowed, tried, best) else return Boring { tried, best }
+    best = find_leader(job, usual, fallbacks, tried) else return Boring { tried, best: none }
+    judged = clearances_that_count(job, usual, fallbacks, best)
+    batch = best.next_batch(job, usual, judged, tried) else return Boring { tried, best }
     more = parallel.map(batch.clearances, um => candidates.assess(job, batch.oil, um, resolution))
     for candidate in more { add_in_order(edit tried, candidate) }
   }
 }
 
-spec fn is_judged(job: Job, allowed: [Fit], clearance_um: Int) -> Bool {
-  fits.is_judged(job.sweep(), allowed, job.bearing.diameter_mm, clearance_um)
+pub spec fn lie_in_order(sweep: Sweep, allowed: [Fit]) -> Bool {
+  fits.go_from_tight_to_loose(allowed)
+    and every fit in allowed { sweep.from <= fit.start_um and fit.worn_um <= sweep.to }
+}
+
+spec fn are_all_rejected(job: Job, allowed: [Fit], tried: [Candidate]) -> Bool {
+  every oil in 0..job.oils.size {
+    every fit in allowed { not Offer { oil, fit }.holds_up_to(job, tried, fit.worn_um) }
+  }
+}
+
+// The best offer, going by what's been tried so far.
+fn find_leader(job: Job, usual: [Fit], fallbacks: [Fit], tried: [Candidate]) -> Offer? {
+  proved require fits.go_from_tight_to_loose(usual), fits.go_from_tight_to_loose(fallbacks)
+
+  find_preferred(job, usual, tried) else find_best(job, fallbacks, tried)
+}
+
+// The fallbacks' own clearances count only if no usual fit leads.
+spec fn counts(
+  job: Job,
+  usual: [Fit],
+  fallbacks: [Fit],
+  leader: Offer?,
+  clearance_um: Int,
+) -> Bool {
+  fits.is_judged(job.sweep(), usual, job.bearing.diameter_mm, clearance_um)
+    or (not (leader is some(best) and usual.has(best.fit))
+      and fits.is_to_try(job.sweep(), fallbacks, clearance_um))
+}
+
+// From tight to loose.
+fn clearances_that_count(
+  job: Job,
+  usual: [Fit],
+  fallbacks: [Fit],
+  leader: Offer,
+) -> List<Clearance> {
+  claim every clearance_um: Clearance {
+    result.has(clearance_um) == counts(job, usual, fallbacks, leader, clearance_um)
+  }
+
+  if usual.has(leader.fit) {
+    return fits.clearances_to_judge(job.sweep(), usual, job.bearing.diameter_mm)
+  }
+
+  fits.clearances_to_judge(job.sweep(), usual + fallbacks, job.bearing.diameter_mm)
 }
 
 fn was_tried(tried: [Candidate], oil: Int, clearance_um: Int) -> Bool {
@@ -100,19 +161,23 @@ data Batch { oil: Size, clearances: List<Clearance> }
 
 // Trying more can only make an offer worse. So it's enough to try the one that leads, and the
 // answer is known once that has nothing left to try.
-fn next_batch(job: Job, allowed: [Fit], tried: [Candidate], leader: Offer?) -> Batch? {
-  best = try leader
-  judged = fits.clearances_to_judge(job.sweep(), allowed, job.bearing.diameter_mm)
-  in_fit = best.untried(job, judged, tried, best.fit.worn_um)
-  if not in_fit.is_empty() { return Batch { oil: best.oil, clearances: in_fit } }
-  beyond = best.untried(job, judged, tried, job.sweep().to)
+fn Offer.next_batch(
+  self,
+  job: Job,
+  usual: [Fit],
+  judged: [Clearance],
+  tried: [Candidate],
+) -> Batch? {
+  in_fit = @untried(job, judged, tried, @fit.worn_um)
+  if not in_fit.is_empty() { return Batch { oil: @oil, clearances: in_fit } }
+  beyond = @untried(job, judged, tried, job.sweep().to)
   if not beyond.is_empty() {
-    return Batch { oil: best.oil, clearances: copy beyond.first_items(batch_size) }
+    return Batch { oil: @oil, clearances: copy beyond.first_items(batch_size) }
   }
 
   // If the maker's fit is passed over, the report says where each oil first fails in it.
-  makers = try allowed.first_where(fit => job.shop?.maker_um == fit.start_um)
-  if makers.start_um == best.fit.start_um { return none }
+  makers = try usual.first_where(fit => job.shop?.maker_um == fit.start_um)
+  if makers.start_um == @fit.start_um { return none }
   for oil in 0..job.oils.size {
     tighter = Offer { oil, fit: makers }.untried(job, judged, tried, makers.worn_um)
     if not tighter.is_empty() {
@@ -126,25 +191,29 @@ fn next_batch(job: Job, allowed: [Fit], tried: [Candidate], leader: Offer?) -> B
 spec fn Offer.is_tried_up_to(
   self,
   job: Job,
-  allowed: [Fit],
+  judged: [Clearance],
   tried: [Candidate],
   loosest_um: Int,
 ) -> Bool {
-  every clearance_um: Clearance {
-    if is_judged(job, allowed, clearance_um)
-        and @fit.start_um <= clearance_um <= loosest_um
-        and @holds_up_to(job, tried, clearance_um) {
+  every clearance_um in judged {
+    if @fit.start_um <= clearance_um <= loosest_um and @holds_up_to(job, tried, clearance_um) {
       was_tried(tried, @oil, clearance_um)
     }
   }
 }
 
-spec fn Offer.is_explained(self, job: Job, allowed: [Fit], tried: [Candidate]) -> Bool {
-  every makers in allowed {
+spec fn Offer.is_explained(
+  self,
+  job: Job,
+  usual: [Fit],
+  judged: [Clearance],
+  tried: [Candidate],
+) -> Bool {
+  every makers in usual {
     if job.shop?.maker_um == makers.start_um and makers.start_um != @fit.start_um {
       every oil in 0..job.oils.size {
         not Offer { oil, fit: makers }.holds_up_to(job, tried, makers.worn_um)
-          and Offer { oil, fit: makers }.is_tried_up_to(job, allowed, tried, makers.worn_um)
+          and Offer { oil, fit: makers }.is_tried_up_to(job, judged, tried, makers.worn_um)
       }
     }
   }

@@ -1,5 +1,4 @@
 import ./bearings { Shop }
-import ./jobs { Sweep }
 import ./samples { pump, run_with }
 
 const sweep = Sweep { from: 100, to: 170, step: 20 }
@@ -32,15 +31,17 @@ fn job_with(shop: Shop, fine: FineStep) -> Job {
 
 // Goes as `choose` does, but looks each film up.
 fn searched(films: Films, job: Job, shop: Shop) -> Boring {
-  allowed = fits.within(sweep, shop)
+  usual = fits.within(sweep, shop)
+  fallbacks = fits.fallbacks(sweep, shop, usual)
   var tried = List<Candidate>()
   for oil in 0..3 {
-    tried += fits.clearances_to_try(sweep, allowed).map(um => looked_up(films, oil, um))
+    tried += fits.clearances_to_try(sweep, usual).map(um => looked_up(films, oil, um))
   }
 
   loop {
-    best = find_preferred(job, allowed, tried)
-    batch = next_batch(job, allowed, tried, best) else return Boring { tried, best }
+    best = find_leader(job, usual, fallbacks, tried) else return Boring { tried, best: none }
+    judged = clearances_that_count(job, usual, fallbacks, best)
+    batch = best.next_batch(job, usual, judged, tried) else return Boring { tried, best }
     for um in batch.clearances { add_in_order(edit tried, looked_up(films, batch.oil, um)) }
   }
 }
@@ -189,12 +190,20 @@ test "fine steps are tried only where they could change the answer" {
   expect extra_tries([[8, 8, 4, 8, 4, 8, 8, 8]; 3], shop_with(40, 0, 100)).is_empty()
 }
 
+test "a fallback is given only if no usual fit is acceptable" {
+  shop = shop_with(10, 20, none)
+
+  // The fit from 110 um would have more room than that from 100.
+  expect offered([[5, 8, 8, 8, 8, 4, 4, 4]; 3], shop) == (0, 100, 140)
+  expect offered([[4, 8, 8, 8, 8, 4, 4, 4]; 3], shop) == (0, 110, 140)
+}
+
 test "every oil is run at the sweep's clearances and at the fits' own, and the best at fine steps" {
   set_time_limit(120s)
   coarse = Resolution { around: 24, along: 3 }
   job = Job { ..pump(), clearances_um: Sweep { from: 150, to: 200, step: 50 } }
   fit = Fit { start_um: 150, loosest_new_um: 160, worn_um: 185 }
-  found = choose(job, [fit], coarse)
+  found = choose(job, [fit], [], coarse)
   best = found.best else panic("there's an acceptable fit")
   for oil in 0..3 {
     expect found.tried

@@ -9,7 +9,11 @@ pub data Fit { start_um: Clearance, loosest_new_um: Clearance, worn_um: Clearanc
 pub spec fn Fit.is_allowed(self, sweep: Sweep, shop: Shop) -> Bool {
   (sweep.includes(@start_um) or shop.maker_um == @start_um)
     and sweep.from <= @start_um
-    and @loosest_new_um == @start_um + shop.tolerance_um
+    and @is_cut_within(sweep, shop)
+}
+
+spec fn Fit.is_cut_within(self, sweep: Sweep, shop: Shop) -> Bool {
+  @loosest_new_um == @start_um + shop.tolerance_um
     and @worn_um == @start_um + shop.tolerance_um + shop.wear_um
     and @worn_um <= sweep.to
 }
@@ -37,7 +41,41 @@ pub fn within(sweep: Sweep, shop: Shop) -> List<Fit> {
       == (sweep.from <= maker_um and maker_um + shop.tolerance_um + shop.wear_um <= sweep.to)
   }
 
-  starts = starts_in(sweep, shop)
+  starting_at(starts_in(sweep, shop), sweep, shop)
+}
+
+pub spec fn Fit.is_fallback(self, sweep: Sweep, shop: Shop, usual: [Fit]) -> Bool {
+  @is_cut_within(sweep, shop)
+    and any fit in usual { @start_um == fit.loosest_new_um or @start_um == fit.worn_um }
+}
+
+// The fits to fall back on, if none of the usual ones is acceptable.
+pub fn fallbacks(sweep: Sweep, shop: Shop, usual: [Fit]) -> List<Fit> {
+  claim every fit: Fit { result.has(fit) == fit.is_fallback(sweep, shop, usual) }
+  claim go_from_tight_to_loose(result)
+
+  var starts = usual.map(fit => fit.loosest_new_um) + usual.map(fit => fit.worn_um)
+  starts.sort()
+  starts.dedup()
+  starting_at(starts, sweep, shop)
+}
+
+fn starting_at(starts: [Clearance], sweep: Sweep, shop: Shop) -> List<Fit> {
+  proved require every i in 0..starts.size {
+    every j in i + 1..starts.size { starts[i] < starts[j] }
+  }
+
+  claim every fit: Fit {
+    result.has(fit) == (starts.has(fit.start_um) and fit.is_cut_within(sweep, shop))
+  }
+
+  claim every start_um in starts {
+    start_um + shop.tolerance_um + shop.wear_um > sweep.to
+      or any fit in result { fit.start_um == start_um }
+  }
+
+  claim go_from_tight_to_loose(result)
+
   var fits = List<Fit>()
   for at, start_um in starts {
     invariant every earlier in starts[..at] {
@@ -45,7 +83,9 @@ pub fn within(sweep: Sweep, shop: Shop) -> List<Fit> {
         or any fit in fits { fit.start_um == earlier }
     }
 
-    invariant every fit in fits { fit.is_allowed(sweep, shop) }
+    invariant every fit in fits {
+      starts[..at].has(fit.start_um) and fit.is_cut_within(sweep, shop)
+    }
 
     // The tolerance and the wear may be too large to add.
     room_um = sweep.to - start_um

@@ -47,6 +47,13 @@ test "the maker's fit is tried at its start, loosest new and worn clearance, wit
     == [100, 130, 140, 145, 170, 175, 180, 220, 230, 260, 270, 275, 280]
 }
 
+test "a fallback starts at a usual fit's loosest new or worn clearance, and ends inside the sweep" {
+  sweep = Sweep { from: 100, to: 200, step: 60 }
+  shop = Shop { ..shop_with(10, 20), maker_um: 141 }
+  expect fallbacks(sweep, shop, within(sweep, shop)).map(fit => (fit.start_um, fit.worn_um))
+    == [(110, 140), (130, 160), (151, 181), (170, 200)]
+}
+
 const usual = Fit { start_um: 80, loosest_new_um: 105, worn_um: 105 }
 
 test "bores are rounded into the fit" {

@@ -92,7 +92,8 @@ fn bore(job: Job) -> Answer {
       and F64(job.sweep().to) <= 20.0 * job.bearing.diameter_mm)
 
   claim if succeeds and job.shop is some(shop) {
-    found = boring.choose(job, fits.within(job.sweep(), shop))
+    usual = fits.within(job.sweep(), shop)
+    found = boring.choose(job, usual, fits.fallbacks(job.sweep(), shop, usual))
     result.report == report.bore_order(job, shop, found)
       and result.is_acceptable == (found.best is not none)
   }
@@ -113,7 +114,7 @@ fn bore(job: Job) -> Answer {
     }
   }
 
-  found = boring.choose(job, allowed)
+  found = boring.choose(job, allowed, fits.fallbacks(sweep, shop, allowed))
   Answer { report: report.bore_order(job, shop, found), is_acceptable: found.best is not none }
 }
 
