@@ -89,11 +89,26 @@ pub fn choose(
 
   var tried = choice.try_every_oil(job, fits.clearances_to_try(job.sweep(), usual), resolution)
   loop {
+    invariant is_in_order(tried)
+    invariant every candidate in tried { candidate.is_run_in_every_duty(job, resolution) }
+    invariant every oil in 0..job.oils.size {
+      every clearance_um in fits.clearances_to_try(job.sweep(), usual) {
+        was_tried(tried, oil, clearance_um)
+      }
+    }
+
+    invariant every candidate in tried {
+      fits.is_judged(job.sweep(), usual, job.bearing.diameter_mm, candidate.clearance_um)
+        or (are_all_rejected(job, usual, tried)
+          and fits.is_to_try(job.sweep(), fallbacks, candidate.clearance_um))
+    }
+
     best = find_leader(job, usual, fallbacks, tried) else return Boring { tried, best: none }
     judged = clearances_that_count(job, usual, fallbacks, best)
     batch = best.next_batch(job, usual, judged, tried) else return Boring { tried, best }
-    more = parallel.map(batch.clearances, um => candidates.assess(job, batch.oil, um, resolution))
-    for candidate in more { add_in_order(edit tried, candidate) }
+    spec before = tried
+    tried = batch.added_to(tried, job, resolution)
+    prove if are_all_rejected(job, usual, before) { are_all_rejected(job, usual, tried) }
   }
 }
 
@@ -112,6 +127,12 @@ spec fn are_all_rejected(job: Job, allowed: [Fit], tried: [Candidate]) -> Bool {
 fn find_leader(job: Job, usual: [Fit], fallbacks: [Fit], tried: [Candidate]) -> Offer? {
   proved require fits.go_from_tight_to_loose(usual), fits.go_from_tight_to_loose(fallbacks)
 
+  claim if are_all_rejected(job, usual, tried) {
+    is_best(job, fallbacks, tried, result) and not (result is some(best) and usual.has(best.fit))
+  } else {
+    is_preferred(job, usual, tried, result) and result is some(best) and usual.has(best.fit)
+  }
+
   find_preferred(job, usual, tried) else find_best(job, fallbacks, tried)
 }
 
@@ -128,7 +149,12 @@ spec fn counts(
       and fits.is_to_try(job.sweep(), fallbacks, clearance_um))
 }
 
-// From tight to loose.
+spec fn are_ascending(clearances: [Clearance]) -> Bool {
+  every i in 0..clearances.size {
+    every j in i + 1..clearances.size { clearances[i] < clearances[j] }
+  }
+}
+
 fn clearances_that_count(
   job: Job,
   usual: [Fit],
@@ -138,6 +164,8 @@ fn clearances_that_count(
   claim every clearance_um: Clearance {
     result.has(clearance_um) == counts(job, usual, fallbacks, leader, clearance_um)
   }
+
+  claim are_ascending(result)
 
   if usual.has(leader.fit) {
     return fits.clearances_to_judge(job.sweep(), usual, job.bearing.diameter_mm)
@@ -150,7 +178,19 @@ fn was_tried(tried: [Candidate], oil: Int, clearance_um: Int) -> Bool {
   tried.any(candidate => candidate.oil == oil and candidate.clearance_um == clearance_um)
 }
 
+spec fn is_among(candidate: Candidate, tried: [Candidate]) -> Bool {
+  any other in tried { identical(other, candidate) }
+}
+
 fn add_in_order(edit tried: List<Candidate>, candidate: Candidate) {
+  claim if is_in_order(old tried)
+      and not was_tried(old tried, candidate.oil, candidate.clearance_um) {
+    is_in_order(tried)
+  }
+
+  claim every other in tried { identical(other, candidate) or is_among(other, old tried) }
+  claim every other in old tried { is_among(other, tried) }
+
   place = (candidate.oil, candidate.clearance_um)
   at = tried.find_where(other => (other.oil, other.clearance_um) > place) else tried.size
   tried.insert(at, candidate)
@@ -158,6 +198,38 @@ fn add_in_order(edit tried: List<Candidate>, candidate: Candidate) {
 
 // Clearances at which one oil is still to be tried.
 data Batch { oil: Size, clearances: List<Clearance> }
+
+spec fn Batch.is_new_to(self, job: Job, tried: [Candidate]) -> Bool {
+  @oil < job.oils.size
+    and are_ascending(@clearances)
+    and every clearance_um in @clearances { not was_tried(tried, @oil, clearance_um) }
+}
+
+fn Batch.added_to(self, tried: [Candidate], job: Job, resolution: Resolution) -> List<Candidate> {
+  proved require is_in_order(tried), @is_new_to(job, tried)
+
+  claim is_in_order(result)
+  claim every candidate in tried { is_among(candidate, result) }
+  claim every candidate in result {
+    is_among(candidate, tried)
+      or (@clearances.has(candidate.clearance_um)
+        and candidate.is_run_in_every_duty(job, resolution))
+  }
+
+  more = parallel.map(@clearances, um => candidates.assess(job, @oil, um, resolution))
+  var all = copy tried
+  for at, added in more {
+    invariant is_in_order(all)
+    invariant every candidate in tried { is_among(candidate, all) }
+    invariant every candidate in all {
+      is_among(candidate, tried) or is_among(candidate, more[..at])
+    }
+
+    add_in_order(edit all, added)
+  }
+
+  all
+}
 
 // Trying more can only make an offer worse. So it's enough to try the one that leads, and the
 // answer is known once that has nothing left to try.
@@ -168,6 +240,24 @@ fn Offer.next_batch(
   judged: [Clearance],
   tried: [Candidate],
 ) -> Batch? {
+  proved require @oil < job.oils.size, are_ascending(judged), fits.go_from_tight_to_loose(usual)
+
+  claim if result is some(batch) {
+    batch.is_new_to(job, tried)
+      and every clearance_um in batch.clearances { judged.has(clearance_um) }
+  }
+
+  claim if result is none { @is_tried_up_to(job, judged, tried, job.sweep().to) }
+  claim if result is none {
+    every makers in usual {
+      if job.shop?.maker_um == makers.start_um and makers.start_um != @fit.start_um {
+        every oil in 0..job.oils.size {
+          Offer { oil, fit: makers }.is_tried_up_to(job, judged, tried, makers.worn_um)
+        }
+      }
+    }
+  }
+
   in_fit = @untried(job, judged, tried, @fit.worn_um)
   if not in_fit.is_empty() { return Batch { oil: @oil, clearances: in_fit } }
   beyond = @untried(job, judged, tried, job.sweep().to)
@@ -227,6 +317,12 @@ fn Offer.untried(
   tried: [Candidate],
   loosest_um: Int,
 ) -> List<Clearance> {
+  claim result.is_empty() == @is_tried_up_to(job, judged, tried, loosest_um)
+  claim if are_ascending(judged) { are_ascending(result) }
+  claim every clearance_um in result {
+    judged.has(clearance_um) and not was_tried(tried, @oil, clearance_um)
+  }
+
   judged.filter(clearance_um => {
     @fit.start_um <= clearance_um <= loosest_um
       and not was_tried(tried, @oil, clearance_um)

@@ -143,11 +143,21 @@ pub fn clearances_to_judge(sweep: Sweep, fits: [Fit], diameter_mm: Millimeters) 
     result.has(clearance_um) == is_judged(sweep, fits, diameter_mm, clearance_um)
   }
 
+  claim every i in 0..result.size {
+    every j in i + 1..result.size { result[i] < result[j] }
+  }
+
   whole_mm = diameter_mm.floor().to_int(0, 100_000) else panic("a diameter is in range")
   step_um = max(whole_mm / 20, 1)
   var clearances = clearances_to_try(sweep, fits)
-  for clearance_um in sweep.from..=sweep.to {
-    if clearance_um % step_um == 0 { clearances.push(clearance_um) }
+  for at_um in sweep.from..sweep.to {
+    invariant every clearance_um: Clearance {
+      clearances.has(clearance_um)
+        == (is_to_try(sweep, fits, clearance_um)
+          or (sweep.from <= clearance_um < at_um and is_fine_step(diameter_mm, clearance_um)))
+    }
+
+    if at_um % step_um == 0 { clearances.push(at_um) }
   }
 
   clearances.sort()
