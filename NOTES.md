@@ -1,7 +1,9 @@
 # Notes
 
 ## Open questions
-None.
+- **Should a bearing that only just settles be offered?** Rule 12 accepts it. With the ticket's belt load
+  and VG 46, `choose` picks 280 um, where the oil settles at 46.4 C. But from 46.8 C the shaft would be
+  caught on its groove and run far hotter, as it does at 290 um. Room to spare doesn't count that margin.
 
 ## Rules that must always hold
 1. The film's pressure is never below the cavitation pressure that I stated.
@@ -40,7 +42,7 @@ None.
   often draws in more at its ends than it loses, and is rejected as hotter than its table goes.
 - Whirl isn't checked. A light load on a film that never breaks can whirl at any speed, and it shows
   as a thick film that's acceptable.
-- Nothing is said of the clearances between those that were tried. Both ends of a sweep are tried.
+- Nothing is said of the clearances between those that were tried, even fine steps. Both ends of a sweep are tried.
 - A duty is also rejected if its oil would settle outside the table, if its film would be turbulent
   (a Taylor number over 41.3), or if no steady balance is found. Oil may be fed colder than its table.
 - Figures are only shown if oil leaves, and what leaves is within 0.1% of what's fed. Otherwise no
@@ -79,7 +81,8 @@ None.
 - A fit is also judged at every multiple of the fine step, which is the diameter in millimeters over 20,
   rounded down, in micrometers, and at least 1. Those start no fits, and `choose` doesn't try them.
 - Only if no usual fit is acceptable, a fit may also start at a usual fit's loosest new or worn clearance,
-  if it ends inside the sweep. The maker's fit is one of the usual ones.
+  if it ends inside the sweep. The maker's fit is one of the usual ones. Those fallbacks' own clearances
+  then count for every fit that covers them, the maker's too, and for the renewal limit.
 - If no fit is acceptable, the table has the sweep and the usual fits' own clearances. Beyond those, it
   has only what was tried to rule a fit out.
 - Cold never changes the choice. If the sleeve grows more than the shaft, and the fit's start would be

@@ -9,7 +9,7 @@ pressure carries the load, and warms the oil until its flow carries off the fric
     tmp/oilfilm solve examples/pump.json --oil 'VG 46' --clearance 140
     tmp/oilfilm bore examples/stainless.json
 
-`solve` judges one oil and clearance. `choose` tries them all, which takes about 3 seconds on four
+`solve` judges one oil and clearance. `choose` tries them all, which takes about 5 seconds on four
 cores for this example. Its report begins like this, and ends with a verdict on everything it tried.
 
     Choose VG 68 with a clearance of 230 um.
@@ -42,7 +42,7 @@ If the machine's manual gives a clearance, put it in the shop as `maker_um`, as 
     That is a cold clearance of 77 to 97 um.
     The maker's clearance is 77 um.
     From new to 122 um, the film is at least 6.9 um and the oil at most 63 C.
-    Renew the bearing before it wears past 220 um.
+    Renew the bearing before it wears past 231 um.
 
 The exit code is 0 for an acceptable answer, 1 for none, 2 for a mistake in the command or the job,
 and 3 if the report couldn't be written.
@@ -71,15 +71,32 @@ its own warm clearance, which is the first row of its figures:
     warm = cold + diameter in meters x (sleeve growth - shaft growth) x (oil temperature - shop temperature)
 
 A *fit* starts at a clearance of the sweep, may be cut looser by the tolerance, and then wears. It may
-not end beyond the sweep. `bore` tries every oil at the sweep's clearances, and at each fit's loosest
-new and worn clearance. A fit is acceptable if all that was tried from its start to its worn end is,
-and the choice is the one with the most room to spare at its worst clearance. The renewal limit is the
-loosest tried clearance that's reached from there without meeting a rejected one.
+not end beyond the sweep. `bore` judges it at the sweep's clearances, at each fit's loosest new and worn
+clearance, and at every multiple of a *fine step*. That's the diameter in millimeters over 20, rounded
+down, in micrometers, and at least 1. **Nothing between fine steps is checked.** A fit is acceptable if
+all of those are, from its start to its worn end, and the choice is the one with the most room to spare
+at its worst clearance. The renewal limit is the loosest of them that's reached from there without
+meeting a rejected one. Fine steps are tried only where they could change the answer, so when no fit is
+acceptable, the table may leave most of them out.
 
 With `maker_um`, a fit also starts at that clearance, which is tried too, and `bore` refuses the job if
 that fit starts below the sweep or ends beyond it. It's preferred to all the others, with the oil that
-has the most room over it. **If no oil is acceptable over the maker's fit, the best other fit is given,**
-so compare the cold clearance with the maker's on the next line.
+has the most room over it. If no oil is acceptable over it, the best other fit is given, with each
+oil's tightest rejected clearance in the maker's:
+
+    The maker's clearance is 150 um, but no listed oil is acceptable over its fit.
+      VG 32 at 230 um: the film is too thin (slow roll)
+      VG 46 at 150 um: the oil is too hot (full load)
+      VG 68 at 150 um: the oil is too hot (full load)
+
+Those are the *usual* fits. Only if none of them is acceptable, a *fallback* may start at a usual fit's
+loosest new or worn clearance, so long as it ends inside the sweep.
+
+If the sleeve grows more than the shaft, and the fit's start would be under 1 um at -40 C, a last line
+gives the lowest whole degree at which it's at least 1 um. That doesn't change the choice, and **a cold
+start isn't otherwise judged.**
+
+    Below 17 C the shaft may seize.
 
 ## What it leaves out
 The shaft is rigid and straight in its sleeve, the load is steady, and the film has one temperature,
@@ -89,12 +106,17 @@ lining can bear the peak pressure. Starting and stopping rub whatever the cleara
 shaft and the sleeve both take the oil's temperature and grow freely, so a shaft that warms faster than
 its housing will be tighter for a while than is shown.
 
+A duty is judged at the first temperature at which its warming oil sheds its heat. With a light load
+near the only groove, slightly hotter oil may let the shaft be caught on the groove and run far hotter.
+How near that is isn't judged.
+
 ## What's proved, and what isn't
 The proofs are about the computed figures, in runs that finish. They don't show that the figures
 match a real bearing, that every duty which could run gets figures, or that the program never crashes.
 
 **They cover only the clearances that were tried.** Between two of those, the film can be thinner than
-`bore` says, or too thin, as it sometimes is with the load near a groove. Use a smaller `step` there.
+is said, or too thin, as it sometimes is with the load near a groove. That's between fine steps for
+`bore`, and between the sweep's steps for `choose`. A smaller `step` narrows the gaps.
 
 Below, *acceptable* means that every duty has figures, with a film that meets the roughness limit and
 a temperature that meets the heat limit.
@@ -107,16 +129,21 @@ Proved of `choose`:
   tightest clearance.
 
 Proved of `bore`:
-- It considers just the sweep's fits and the maker's. It runs every listed oil in every duty, at the
-  sweep's clearances and at each fit's start, loosest new and worn clearance.
+- It considers just the usual fits and the fallbacks. It runs every listed oil in every duty, at the
+  sweep's clearances and at each usual fit's start, loosest new and worn clearance. All else that it runs
+  is a fine step, or a fallback's own clearance once every usual fit is rejected.
 - It refuses a job whose maker's fit isn't inside the sweep.
-- If any of those fits is acceptable, one is given. A rejected one never is.
+- A fit is given unless each one, with each oil, has a clearance that was run and rejected. A rejected
+  fit is never given, and a fallback is given only if every usual fit is rejected.
 - If any oil is acceptable over the maker's fit, that fit is given, with the acceptable oil that has
-  the most room to spare over it. Otherwise, or without `maker_um`, no acceptable fit has more room than
-  the one given. A tie goes to the first oil, then the tightest fit.
+  the most room to spare over it. Otherwise, or without `maker_um`, no acceptable fit of the same kind has
+  more room than the one given, going by what was tried. A tie goes to the first oil, then the tightest fit.
+- If the maker's fit is passed over, every oil was rejected somewhere in it, and was run at each of its
+  fine steps before that.
 - Every bore between the two sizes lies in the given fit, and no other size in whole micrometers does.
-- The given oil is acceptable from the fit's start to the renewal limit. The next looser clearance that
-  was tried, if there is one, is rejected.
+- The given oil was run at every fine step from the fit's start to the renewal limit. It's acceptable at
+  those, and at all else that was tried there. The next looser fine step or tried clearance in the sweep,
+  if there is one, is rejected.
 - The fit's worst film and temperature are the worst that were found with that oil in that fit, in any duty.
 
 Proved of each duty:
@@ -132,8 +159,9 @@ Proved of each duty:
 
 Proved of the report:
 - The first lines of `choose` name the oil, clearance and range that were found. Those of `bore` name
-  the oil, fit and renewal limit, and any maker's clearance. The first line of `solve` says
-  "acceptable" just when its oil and clearance are.
+  the oil, fit and renewal limit, and any maker's clearance, saying so if its fit is passed over. The
+  first line of `solve` says "acceptable" just when its oil and clearance are.
+- If the fit's start would close in the cold, as above, the last line of `bore` has the right degree.
 - Rounding never makes the film thicker or the oil cooler, and never takes either, or the lowest
   pressure, across a limit that it meets.
 - Once there's an answer, its report is all that's printed, and the exit code is 0 if it's acceptable
@@ -154,12 +182,16 @@ Only tested:
   groove can come out about 5% too thick, and over 10% with the shaft almost touching.
 - Which place the shaft rests at, if several would carry the load, and which temperature the oil
   settles at. They're compared with a slow, plain lift-off and warm-up. With a light load near a
-  groove, the place that's found is now and then not the thinnest.
+  groove, the place that's found is now and then not the thinnest. The warm-up's steps are sized by how
+  fast cooling usually improves, so it could miss a balance where the flow briefly leaps.
 - That a duty which could run steadily gets figures, and that a rejected one gets the right reason.
   A few do end with "no steady balance was found", most often with the load on the only groove.
   Whether a closing gap settles or seizes is compared with a plain warm-up in small steps.
 - The default sweep, and how room to spare is measured, for a clearance or for a fit.
+- That the fine steps which `bore` leaves untried couldn't change its answer. It's compared with a plain
+  search that tries them all.
 - That `maker_um` changes nothing in `solve` and `choose`.
 - That the sizes, film, temperature and other figures in a report are the ones that were worked out,
-  rounded as above. That includes the worst film and temperature of `bore`.
+  rounded as above. That includes the worst film and temperature of `bore`, and each oil's line about
+  the maker's fit.
 - Reading the command line and the job, which reason a refusal gives, and the rest of the report.
