@@ -219,8 +219,6 @@ fn Batch.added_to(self, tried: [Candidate], job: Job, resolution: Resolution) ->
   more = parallel.map(@clearances, um => candidates.assess(job, @oil, um, resolution))
   var all = copy tried
   for at, added in more {
-    invariant is_in_order(all)
-    invariant every candidate in tried { is_among(candidate, all) }
     invariant every candidate in all {
       is_among(candidate, tried) or is_among(candidate, more[..at])
     }

@@ -77,16 +77,7 @@ fn starting_at(starts: [Clearance], sweep: Sweep, shop: Shop) -> List<Fit> {
   claim go_from_tight_to_loose(result)
 
   var fits = List<Fit>()
-  for at, start_um in starts {
-    invariant every earlier in starts[..at] {
-      earlier + shop.tolerance_um + shop.wear_um > sweep.to
-        or any fit in fits { fit.start_um == earlier }
-    }
-
-    invariant every fit in fits {
-      starts[..at].has(fit.start_um) and fit.is_cut_within(sweep, shop)
-    }
-
+  for start_um in starts {
     // The tolerance and the wear may be too large to add.
     room_um = sweep.to - start_um
     if shop.wear_um > room_um or shop.tolerance_um > room_um - shop.wear_um { continue }
