@@ -101,14 +101,16 @@ start isn't otherwise judged.**
 ## What it leaves out
 The shaft is rigid and straight in its sleeve, the load is steady, and the film has one temperature,
 so its hottest spot will be hotter than reported. Heat comes only from friction, and leaves only in
-the oil. It doesn't check for oil whirl, which can shake a shaft with a light load, or that the
-lining can bear the peak pressure. Starting and stopping rub whatever the clearance. With a `shop`, the
+the oil. It doesn't check for oil whirl, which can shake a lightly loaded shaft at any speed
+though its film is thick and acceptable, or that the lining can bear the peak pressure. Starting and stopping rub whatever the clearance. With a `shop`, the
 shaft and the sleeve both take the oil's temperature and grow freely, so a shaft that warms faster than
 its housing will be tighter for a while than is shown.
 
 A duty is judged at the first temperature at which its warming oil sheds its heat. With a light load
 near the only groove, slightly hotter oil may let the shaft be caught on the groove and run far hotter.
-How near that is isn't judged.
+How near that is isn't judged, so **the choice itself can be a bearing that only just settles.** For
+[examples/belt.json](examples/belt.json), `choose` picks 280 um. That runs at 46.4 C, but at 82 C if the
+supply is half a degree warmer.
 
 ## What's proved, and what isn't
 The proofs are about the computed figures, in runs that finish. They don't show that the figures
