@@ -112,6 +112,10 @@ How near that is isn't judged, so **the choice itself can be a bearing that only
 [examples/belt.json](examples/belt.json), `choose` picks 280 um. That runs at 46.4 C, but at 82 C if the
 supply is half a degree warmer.
 
+A job whose gap closes as it warms can take minutes, with no sign of progress.
+
+With the load on the only groove, "no steady balance was found" can cover most of a sweep.
+
 ## What's proved, and what isn't
 The proofs are about the computed figures, in runs that finish. They don't show that the figures
 match a real bearing, that every duty which could run gets figures, or that the program never crashes.
