@@ -26,6 +26,13 @@ pub type Rpm = F64
 // otherwise at the running temperature.
 pub type Clearance = Int where 1 <= it <= 1_000_000
 
+// From tight to loose, and each just once.
+pub spec fn are_ascending(clearances: [Clearance]) -> Bool {
+  every i in 0..clearances.size {
+    every j in i + 1..clearances.size { clearances[i] < clearances[j] }
+  }
+}
+
 // In micrometers for each meter and degree.
 pub type Growth = F64 where 0.0 <= it <= 100.0
 

@@ -1,7 +1,7 @@
 // Picks the oil and the fit that have the most room to spare, from new to worn. The maker's fit
 // comes before the other usual ones, and those before the fallbacks.
 import parallel
-import ./bearings { Clearance }
+import ./bearings { Clearance, are_ascending }
 import ./candidates { Candidate, meets_limits }
 import ./choice { is_in_order }
 import ./fits { Fit }
@@ -147,12 +147,6 @@ spec fn counts(
   fits.is_judged(job.sweep(), usual, job.bearing.diameter_mm, clearance_um)
     or (not (leader is some(best) and usual.has(best.fit))
       and fits.is_to_try(job.sweep(), fallbacks, clearance_um))
-}
-
-spec fn are_ascending(clearances: [Clearance]) -> Bool {
-  every i in 0..clearances.size {
-    every j in i + 1..clearances.size { clearances[i] < clearances[j] }
-  }
 }
 
 fn clearances_that_count(

@@ -1,6 +1,6 @@
 // Tries every oil at every clearance, and picks the best.
 import parallel
-import ./bearings { Clearance }
+import ./bearings { Clearance, are_ascending }
 import ./candidates { Candidate, meets_limits }
 import ./grid { Resolution }
 import ./jobs { Job }
@@ -59,9 +59,7 @@ pub spec fn is_complete(job: Job, clearances: [Clearance], tried: [Candidate]) -
 }
 
 pub fn try_every_oil(job: Job, clearances: [Clearance], resolution: Resolution) -> List<Candidate> {
-  proved require every i in 0..clearances.size {
-    every j in i + 1..clearances.size { clearances[i] < clearances[j] }
-  }
+  proved require are_ascending(clearances)
 
   claim every candidate in result { candidate.is_run_in_every_duty(job, resolution) }
   claim is_complete(job, clearances, result)

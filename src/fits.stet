@@ -1,5 +1,5 @@
 // The fits that a shop can cut inside a sweep, and the bores that make them.
-import ./bearings { Clearance, Millimeters, Shop }
+import ./bearings { Clearance, Millimeters, Shop, are_ascending }
 import ./jobs { Sweep }
 
 // Cold clearances. A new bearing has any from `start_um` to `loosest_new_um`.
@@ -61,9 +61,7 @@ pub fn fallbacks(sweep: Sweep, shop: Shop, usual: [Fit]) -> List<Fit> {
 }
 
 fn starting_at(starts: [Clearance], sweep: Sweep, shop: Shop) -> List<Fit> {
-  proved require every i in 0..starts.size {
-    every j in i + 1..starts.size { starts[i] < starts[j] }
-  }
+  proved require are_ascending(starts)
 
   claim every fit: Fit {
     result.has(fit) == (starts.has(fit.start_um) and fit.is_cut_within(sweep, shop))
@@ -102,9 +100,7 @@ pub fn clearances_to_try(sweep: Sweep, fits: [Fit]) -> List<Clearance> {
     result.has(clearance_um) == is_to_try(sweep, fits, clearance_um)
   }
 
-  claim every i in 0..result.size {
-    every j in i + 1..result.size { result[i] < result[j] }
-  }
+  claim are_ascending(result)
 
   var clearances = sweep.clearances() + fits.map(fit => fit.start_um)
   clearances += fits.map(fit => fit.loosest_new_um) + fits.map(fit => fit.worn_um)
@@ -134,9 +130,7 @@ pub fn clearances_to_judge(sweep: Sweep, fits: [Fit], diameter_mm: Millimeters) 
     result.has(clearance_um) == is_judged(sweep, fits, diameter_mm, clearance_um)
   }
 
-  claim every i in 0..result.size {
-    every j in i + 1..result.size { result[i] < result[j] }
-  }
+  claim are_ascending(result)
 
   whole_mm = diameter_mm.floor().to_int(0, 100_000) else panic("a diameter is in range")
   step_um = max(whole_mm / 20, 1)

@@ -1,6 +1,6 @@
 // The job file: one bearing, what it has to do, and the oils and clearances to choose from.
 import json { Json }
-import ./bearings { Bearing, Clearance, Duty, Shop, Supply }
+import ./bearings { Bearing, Clearance, Duty, Shop, Supply, are_ascending }
 import ./oils { Celsius, Oil }
 
 pub type Factor = F64 where 1.0 <= it <= 1000.0
@@ -51,9 +51,7 @@ pub spec fn Sweep.includes(self, clearance_um: Int) -> Bool {
 // Both ends are tried, even if the last step is a short one.
 pub fn Sweep.clearances(self) -> List<Clearance> {
   claim every clearance_um: Clearance { result.has(clearance_um) == @includes(clearance_um) }
-  claim every i in 0..result.size {
-    every j in i + 1..result.size { result[i] < result[j] }
-  }
+  claim are_ascending(result)
 
   var clearances = List<Clearance>()
   for clearance in @from..@to by @step { clearances.push(clearance) }
