@@ -6,7 +6,8 @@ import ./candidates { Candidate, meets_limits }
 import ./choice { is_in_order }
 import ./fits { Fit }
 import ./grid { Resolution }
-import ./jobs { Job, Sweep }
+import ./jobs { Job }
+import ./plans { Plan }
 
 // Outside a fit, the first rejected clearance ends the search, so only a few are tried at once.
 const batch_size = 8
@@ -17,52 +18,46 @@ pub data Offer { oil: Size, fit: Fit }
 // `tried` goes an oil at a time, from tight to loose.
 pub data Boring { tried: List<Candidate>, best: Offer? }
 
-pub fn choose(
-  job: Job,
-  usual: [Fit],
-  fallbacks: [Fit],
-  resolution: Resolution = grid.standard,
-) -> Boring {
-  proved require lie_in_order(job.sweep(), usual), lie_in_order(job.sweep(), fallbacks)
-
-  // Every listed oil is run in every duty at each clearance that's to be tried for the usual fits.
-  // All else that's tried is a fine step, or is for a fallback once those are all rejected.
+pub fn choose(job: Job, plan: Plan, resolution: Resolution = grid.standard) -> Boring {
+  // Every listed oil is run in every duty at each of the usual fits' key clearances. All else
+  // that's tried is a fine step, or is for a fallback once those fits are all rejected.
   claim every oil in 0..job.oils.size {
-    every clearance_um in fits.clearances_to_try(job.sweep(), usual) {
+    every clearance_um in plan.key_clearances(plan.usual) {
       was_tried(result.tried, oil, clearance_um)
     }
   }
 
   claim every candidate in result.tried {
-    counts(job, usual, fallbacks, result.best, candidate.clearance_um)
+    plan.is_checkpoint(result.best?.fit, candidate.clearance_um)
   }
 
   claim every candidate in result.tried { candidate.is_run_in_every_duty(job, resolution) }
   claim is_in_order(result.tried)
-  claim if are_all_rejected(job, usual, result.tried) {
-    is_best(job, fallbacks, result.tried, result.best)
+  claim if are_all_rejected(job, plan.usual, result.tried) {
+    is_best(job, plan.fallbacks, result.tried, result.best)
   } else {
-    is_preferred(job, usual, result.tried, result.best)
+    is_preferred(job, plan, result.tried, result.best)
   }
 
-  claim if job.shop?.maker_um is none and not are_all_rejected(job, usual, result.tried) {
-    is_best(job, usual, result.tried, result.best)
+  claim if plan.makers is none and not are_all_rejected(job, plan.usual, result.tried) {
+    is_best(job, plan.usual, result.tried, result.best)
   }
 
   // Whatever the maker says, a rejected fit is never given, and an acceptable one is never
   // withheld.
   claim if result.best is some(best) {
     best.oil < job.oils.size
-      and (usual.has(best.fit) or fallbacks.has(best.fit))
+      and (plan.usual.has(best.fit) or plan.fallbacks.has(best.fit))
       and best.holds_up_to(job, result.tried, best.fit.worn_um)
   } else {
-    are_all_rejected(job, usual, result.tried) and are_all_rejected(job, fallbacks, result.tried)
+    are_all_rejected(job, plan.usual, result.tried)
+      and are_all_rejected(job, plan.fallbacks, result.tried)
   }
 
   // Every fine step from the fit's start to its renewal limit was run, and passes in every duty.
   claim if result.best is some(best) {
     every clearance_um in best.fit.start_um..=best.renewal_um(job, result.tried) {
-      if fits.is_fine_step(job.bearing.diameter_mm, clearance_um) {
+      if plan.is_fine_step(clearance_um) {
         any candidate in result.tried {
           candidate.oil == best.oil
             and candidate.clearance_um == clearance_um
@@ -72,100 +67,63 @@ pub fn choose(
     }
   }
 
-  // Nothing that counts is left untried, from the fit's start to the first rejected clearance.
+  // No checkpoint is left untried, from the fit's start to the first rejected clearance.
   claim if result.best is some(best) {
-    best.is_tried_up_to(
-      job,
-      clearances_that_count(job, usual, fallbacks, best),
-      result.tried,
-      job.sweep().to,
-    )
+    best.is_tried_up_to(job, plan.checkpoints(best.fit), result.tried, plan.sweep.to)
   }
 
   // If the maker's fit is passed over, every oil fails in it, and nothing tighter is left untried.
-  claim if result.best is some(best) {
-    best.is_explained(job, usual, clearances_that_count(job, usual, fallbacks, best), result.tried)
+  claim if result.best is some(best) and plan.makers is some(makers) and makers != best.fit {
+    are_all_rejected(job, [makers], result.tried) and every oil in 0..job.oils.size {
+      Offer { oil, fit: makers }.is_tried_up_to(
+        job,
+        plan.checkpoints(best.fit),
+        result.tried,
+        makers.worn_um,
+      )
+    }
   }
 
-  var tried = choice.try_every_oil(job, fits.clearances_to_try(job.sweep(), usual), resolution)
+  var tried = choice.try_every_oil(job, plan.key_clearances(plan.usual), resolution)
   loop {
     invariant is_in_order(tried)
     invariant every candidate in tried { candidate.is_run_in_every_duty(job, resolution) }
     invariant every oil in 0..job.oils.size {
-      every clearance_um in fits.clearances_to_try(job.sweep(), usual) {
-        was_tried(tried, oil, clearance_um)
-      }
+      every clearance_um in plan.key_clearances(plan.usual) { was_tried(tried, oil, clearance_um) }
     }
 
     invariant every candidate in tried {
-      fits.is_judged(job.sweep(), usual, job.bearing.diameter_mm, candidate.clearance_um)
-        or (are_all_rejected(job, usual, tried)
-          and fits.is_to_try(job.sweep(), fallbacks, candidate.clearance_um))
+      plan.is_key_clearance(plan.usual, candidate.clearance_um)
+        or plan.is_fine_step(candidate.clearance_um)
+        or (are_all_rejected(job, plan.usual, tried)
+          and plan.is_key_clearance(plan.fallbacks, candidate.clearance_um))
     }
 
-    best = find_leader(job, usual, fallbacks, tried) else return Boring { tried, best: none }
-    judged = clearances_that_count(job, usual, fallbacks, best)
-    batch = best.next_batch(job, usual, judged, tried) else return Boring { tried, best }
+    best = find_leader(job, plan, tried) else return Boring { tried, best: none }
+    batch = best.next_batch(job, plan, tried) else return Boring { tried, best }
     spec before = tried
     tried = batch.added_to(tried, job, resolution)
-    prove if are_all_rejected(job, usual, before) { are_all_rejected(job, usual, tried) }
+    prove if are_all_rejected(job, plan.usual, before) { are_all_rejected(job, plan.usual, tried) }
   }
 }
 
-pub spec fn lie_in_order(sweep: Sweep, allowed: [Fit]) -> Bool {
-  fits.go_from_tight_to_loose(allowed)
-    and every fit in allowed { sweep.from <= fit.start_um and fit.worn_um <= sweep.to }
-}
-
-spec fn are_all_rejected(job: Job, allowed: [Fit], tried: [Candidate]) -> Bool {
+spec fn are_all_rejected(job: Job, among: [Fit], tried: [Candidate]) -> Bool {
   every oil in 0..job.oils.size {
-    every fit in allowed { not Offer { oil, fit }.holds_up_to(job, tried, fit.worn_um) }
+    every fit in among { not Offer { oil, fit }.holds_up_to(job, tried, fit.worn_um) }
   }
 }
 
 // The best offer, going by what's been tried so far.
-fn find_leader(job: Job, usual: [Fit], fallbacks: [Fit], tried: [Candidate]) -> Offer? {
-  proved require fits.go_from_tight_to_loose(usual), fits.go_from_tight_to_loose(fallbacks)
-
-  claim if are_all_rejected(job, usual, tried) {
-    is_best(job, fallbacks, tried, result) and not (result is some(best) and usual.has(best.fit))
+fn find_leader(job: Job, plan: Plan, tried: [Candidate]) -> Offer? {
+  claim if are_all_rejected(job, plan.usual, tried) {
+    is_best(job, plan.fallbacks, tried, result)
+      and not (result is some(best) and plan.usual.has(best.fit))
   } else {
-    is_preferred(job, usual, tried, result) and result is some(best) and usual.has(best.fit)
+    is_preferred(job, plan, tried, result) and result is some(best) and plan.usual.has(best.fit)
   }
 
-  find_preferred(job, usual, tried) else find_best(job, fallbacks, tried)
-}
-
-// The fallbacks' own clearances count only if no usual fit leads.
-spec fn counts(
-  job: Job,
-  usual: [Fit],
-  fallbacks: [Fit],
-  leader: Offer?,
-  clearance_um: Int,
-) -> Bool {
-  fits.is_judged(job.sweep(), usual, job.bearing.diameter_mm, clearance_um)
-    or (not (leader is some(best) and usual.has(best.fit))
-      and fits.is_to_try(job.sweep(), fallbacks, clearance_um))
-}
-
-fn clearances_that_count(
-  job: Job,
-  usual: [Fit],
-  fallbacks: [Fit],
-  leader: Offer,
-) -> List<Clearance> {
-  claim every clearance_um: Clearance {
-    result.has(clearance_um) == counts(job, usual, fallbacks, leader, clearance_um)
-  }
-
-  claim are_ascending(result)
-
-  if usual.has(leader.fit) {
-    return fits.clearances_to_judge(job.sweep(), usual, job.bearing.diameter_mm)
-  }
-
-  fits.clearances_to_judge(job.sweep(), usual + fallbacks, job.bearing.diameter_mm)
+  if plan.makers is some(makers) and find_best(job, [makers], tried) is some(best) { return best }
+  find_best(job, plan.usual, tried) else find_best(job, plan.fallbacks, tried)
 }
 
 fn was_tried(tried: [Candidate], oil: Int, clearance_um: Int) -> Bool {
@@ -225,43 +183,37 @@ fn Batch.added_to(self, tried: [Candidate], job: Job, resolution: Resolution) ->
 
 // Trying more can only make an offer worse. So it's enough to try the one that leads, and the
 // answer is known once that has nothing left to try.
-fn Offer.next_batch(
-  self,
-  job: Job,
-  usual: [Fit],
-  judged: [Clearance],
-  tried: [Candidate],
-) -> Batch? {
-  proved require @oil < job.oils.size, are_ascending(judged), fits.go_from_tight_to_loose(usual)
+fn Offer.next_batch(self, job: Job, plan: Plan, tried: [Candidate]) -> Batch? {
+  proved require @oil < job.oils.size
 
   claim if result is some(batch) {
     batch.is_new_to(job, tried)
-      and every clearance_um in batch.clearances { judged.has(clearance_um) }
+      and every clearance_um in batch.clearances { plan.is_checkpoint(@fit, clearance_um) }
   }
 
-  claim if result is none { @is_tried_up_to(job, judged, tried, job.sweep().to) }
   claim if result is none {
-    every makers in usual {
-      if job.shop?.maker_um == makers.start_um and makers.start_um != @fit.start_um {
-        every oil in 0..job.oils.size {
-          Offer { oil, fit: makers }.is_tried_up_to(job, judged, tried, makers.worn_um)
-        }
-      }
+    @is_tried_up_to(job, plan.checkpoints(@fit), tried, plan.sweep.to)
+  }
+
+  claim if result is none and plan.makers is some(makers) and makers != @fit {
+    every oil in 0..job.oils.size {
+      Offer { oil, fit: makers }.is_tried_up_to(job, plan.checkpoints(@fit), tried, makers.worn_um)
     }
   }
 
-  in_fit = @untried(job, judged, tried, @fit.worn_um)
+  checkpoints = plan.checkpoints(@fit)
+  in_fit = @untried(job, checkpoints, tried, @fit.worn_um)
   if not in_fit.is_empty() { return Batch { oil: @oil, clearances: in_fit } }
-  beyond = @untried(job, judged, tried, job.sweep().to)
+  beyond = @untried(job, checkpoints, tried, plan.sweep.to)
   if not beyond.is_empty() {
     return Batch { oil: @oil, clearances: copy beyond.first_items(batch_size) }
   }
 
   // If the maker's fit is passed over, the report says where each oil first fails in it.
-  makers = try usual.first_where(fit => job.shop?.maker_um == fit.start_um)
-  if makers.start_um == @fit.start_um { return none }
+  makers = try plan.makers
+  if makers == @fit { return none }
   for oil in 0..job.oils.size {
-    tighter = Offer { oil, fit: makers }.untried(job, judged, tried, makers.worn_um)
+    tighter = Offer { oil, fit: makers }.untried(job, checkpoints, tried, makers.worn_um)
     if not tighter.is_empty() {
       return Batch { oil, clearances: copy tighter.first_items(batch_size) }
     }
@@ -273,30 +225,13 @@ fn Offer.next_batch(
 spec fn Offer.is_tried_up_to(
   self,
   job: Job,
-  judged: [Clearance],
+  checkpoints: [Clearance],
   tried: [Candidate],
   loosest_um: Int,
 ) -> Bool {
-  every clearance_um in judged {
+  every clearance_um in checkpoints {
     if @fit.start_um <= clearance_um <= loosest_um and @holds_up_to(job, tried, clearance_um) {
       was_tried(tried, @oil, clearance_um)
-    }
-  }
-}
-
-spec fn Offer.is_explained(
-  self,
-  job: Job,
-  usual: [Fit],
-  judged: [Clearance],
-  tried: [Candidate],
-) -> Bool {
-  every makers in usual {
-    if job.shop?.maker_um == makers.start_um and makers.start_um != @fit.start_um {
-      every oil in 0..job.oils.size {
-        not Offer { oil, fit: makers }.holds_up_to(job, tried, makers.worn_um)
-          and Offer { oil, fit: makers }.is_tried_up_to(job, judged, tried, makers.worn_um)
-      }
     }
   }
 }
@@ -305,17 +240,17 @@ spec fn Offer.is_explained(
 fn Offer.untried(
   self,
   job: Job,
-  judged: [Clearance],
+  checkpoints: [Clearance],
   tried: [Candidate],
   loosest_um: Int,
 ) -> List<Clearance> {
-  claim result.is_empty() == @is_tried_up_to(job, judged, tried, loosest_um)
-  claim if are_ascending(judged) { are_ascending(result) }
+  claim result.is_empty() == @is_tried_up_to(job, checkpoints, tried, loosest_um)
+  claim if are_ascending(checkpoints) { are_ascending(result) }
   claim every clearance_um in result {
-    judged.has(clearance_um) and not was_tried(tried, @oil, clearance_um)
+    checkpoints.has(clearance_um) and not was_tried(tried, @oil, clearance_um)
   }
 
-  judged.filter(clearance_um => {
+  checkpoints.filter(clearance_um => {
     @fit.start_um <= clearance_um <= loosest_um
       and not was_tried(tried, @oil, clearance_um)
       and @is_acceptable_up_to(job, tried, clearance_um)
@@ -365,32 +300,32 @@ spec fn Offer.yields_to(self, job: Job, tried: [Candidate], found: Offer?) -> Bo
     and not (is_earlier and @strain(job, tried) == best.strain(job, tried))
 }
 
-pub spec fn is_best(job: Job, allowed: [Fit], tried: [Candidate], found: Offer?) -> Bool {
+pub spec fn is_best(job: Job, among: [Fit], tried: [Candidate], found: Offer?) -> Bool {
   (if found is some(best) {
     best.oil < job.oils.size
-      and allowed.has(best.fit)
+      and among.has(best.fit)
       and best.holds_up_to(job, tried, best.fit.worn_um)
   })
     and every oil in 0..job.oils.size {
-      every fit in allowed { Offer { oil, fit }.yields_to(job, tried, found) }
+      every fit in among { Offer { oil, fit }.yields_to(job, tried, found) }
     }
 }
 
-fn find_best(job: Job, allowed: [Fit], tried: [Candidate]) -> Offer? {
-  proved require fits.go_from_tight_to_loose(allowed)
+fn find_best(job: Job, among: [Fit], tried: [Candidate]) -> Offer? {
+  proved require fits.go_from_tight_to_loose(among)
 
-  claim is_best(job, allowed, tried, result)
+  claim is_best(job, among, tried, result)
 
   var best: Offer? = none
   for oil in 0..job.oils.size {
-    for at, fit in allowed {
+    for at, fit in among {
       invariant every done in 0..oil {
-        every other in allowed { Offer { oil: done, fit: other }.yields_to(job, tried, best) }
+        every other in among { Offer { oil: done, fit: other }.yields_to(job, tried, best) }
       }
 
       invariant if best is some(so_far) {
-        (so_far.oil < oil or (so_far.oil == oil and allowed[..at].has(so_far.fit)))
-          and allowed.has(so_far.fit)
+        (so_far.oil < oil or (so_far.oil == oil and among[..at].has(so_far.fit)))
+          and among.has(so_far.fit)
           and so_far.holds_up_to(job, tried, so_far.fit.worn_um)
       }
 
@@ -409,24 +344,12 @@ fn find_best(job: Job, allowed: [Fit], tried: [Candidate]) -> Offer? {
 
 // If any oil is acceptable over the maker's fit, it's the best over that fit. Otherwise it's the
 // best of all.
-pub spec fn is_preferred(job: Job, allowed: [Fit], tried: [Candidate], found: Offer?) -> Bool {
-  if allowed.first_where(fit => job.shop?.maker_um == fit.start_um) is some(makers)
-      and any oil in 0..job.oils.size {
-        Offer { oil, fit: makers }.holds_up_to(job, tried, makers.worn_um)
-      } {
+pub spec fn is_preferred(job: Job, plan: Plan, tried: [Candidate], found: Offer?) -> Bool {
+  if plan.makers is some(makers) and not are_all_rejected(job, [makers], tried) {
     is_best(job, [makers], tried, found)
   } else {
-    is_best(job, allowed, tried, found)
+    is_best(job, plan.usual, tried, found)
   }
-}
-
-fn find_preferred(job: Job, allowed: [Fit], tried: [Candidate]) -> Offer? {
-  proved require fits.go_from_tight_to_loose(allowed)
-
-  claim is_preferred(job, allowed, tried, result)
-
-  makers = allowed.filter(fit => job.shop?.maker_um == fit.start_um)
-  find_best(job, makers, tried) else find_best(job, allowed, tried)
 }
 
 // The loosest clearance that's reached from the fit without meeting a rejected one.

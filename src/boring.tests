@@ -1,12 +1,9 @@
 import ./bearings { Shop }
-import ./samples { pump, run_with }
+import ./jobs { Sweep }
+import ./samples { pump, run_with, shop_with }
 
 const sweep = Sweep { from: 100, to: 170, step: 20 }
 const swept = [100, 120, 140, 160, 170]
-
-fn shop_with(tolerance_um: Int, wear_um: Int, maker_um: Clearance?) -> Shop {
-  Shop { shaft_growth_um_m_k: 0.0, sleeve_growth_um_m_k: 0.0, tolerance_um, wear_um, maker_um }
-}
 
 // The pump needs 4.8 um. So a film of 4 is rejected, and of the rest the thicker has more room.
 type Film = Int where 4 <= it <= 8
@@ -31,17 +28,15 @@ fn job_with(shop: Shop, fine: FineStep) -> Job {
 
 // Goes as `choose` does, but looks each film up.
 fn searched(films: Films, job: Job, shop: Shop) -> Boring {
-  usual = fits.within(sweep, shop)
-  fallbacks = fits.fallbacks(sweep, shop, usual)
+  plan = Plan(job, shop)
   var tried = List<Candidate>()
   for oil in 0..3 {
-    tried += fits.clearances_to_try(sweep, usual).map(um => looked_up(films, oil, um))
+    tried += plan.key_clearances(plan.usual).map(um => looked_up(films, oil, um))
   }
 
   loop {
-    best = find_leader(job, usual, fallbacks, tried) else return Boring { tried, best: none }
-    judged = clearances_that_count(job, usual, fallbacks, best)
-    batch = best.next_batch(job, usual, judged, tried) else return Boring { tried, best }
+    best = find_leader(job, plan, tried) else return Boring { tried, best: none }
+    batch = best.next_batch(job, plan, tried) else return Boring { tried, best }
     for um in batch.clearances { add_in_order(edit tried, looked_up(films, batch.oil, um)) }
   }
 }
@@ -104,7 +99,7 @@ test "the offer and its renewal limit are those that the ticket's words give" (
   wear: Tens,
   fine: FineStep,
 ) {
-  shop = shop_with(10 + 10 * tolerance, 10 * wear, none)
+  shop = shop_with(10 + 10 * tolerance, 10 * wear)
   expect offered(films, shop, fine) == plainly_offered(films, shop, fine)
 }
 
@@ -175,7 +170,7 @@ fn extra_tries(films: Films, shop: Shop) -> List<(Int, Int)> {
 }
 
 test "fine steps are tried only where they could change the answer" {
-  shop = shop_with(40, 0, none)
+  shop = shop_with(40, 0)
   var films: Films = [[4; 8]; 3]
   expect extra_tries(films, shop).is_empty()
 
@@ -191,7 +186,7 @@ test "fine steps are tried only where they could change the answer" {
 }
 
 test "a fallback is given only if no usual fit is acceptable" {
-  shop = shop_with(10, 20, none)
+  shop = shop_with(10, 20)
 
   // The fit from 110 um would have more room than that from 100.
   expect offered([[5, 8, 8, 8, 8, 4, 4, 4]; 3], shop) == (0, 100, 140)
@@ -203,7 +198,7 @@ test "every oil is run at the sweep's clearances and at the fits' own, and the b
   coarse = Resolution { around: 24, along: 3 }
   job = Job { ..pump(), clearances_um: Sweep { from: 150, to: 200, step: 50 } }
   fit = Fit { start_um: 150, loosest_new_um: 160, worn_um: 185 }
-  found = choose(job, [fit], [], coarse)
+  found = choose(job, Plan(job, shop_with(10, 25)), coarse)
   best = found.best else panic("there's an acceptable fit")
   for oil in 0..3 {
     expect found.tried

@@ -6,7 +6,7 @@ import ./jobs { Sweep }
 pub data Fit { start_um: Clearance, loosest_new_um: Clearance, worn_um: Clearance }
   where start_um < loosest_new_um <= worn_um
 
-pub spec fn Fit.is_allowed(self, sweep: Sweep, shop: Shop) -> Bool {
+pub spec fn Fit.is_usual(self, sweep: Sweep, shop: Shop) -> Bool {
   (sweep.includes(@start_um) or shop.maker_um == @start_um)
     and sweep.from <= @start_um
     and @is_cut_within(sweep, shop)
@@ -32,8 +32,9 @@ fn starts_in(sweep: Sweep, shop: Shop) -> List<Clearance> {
   starts
 }
 
-pub fn within(sweep: Sweep, shop: Shop) -> List<Fit> {
-  claim every fit: Fit { result.has(fit) == fit.is_allowed(sweep, shop) }
+// The fits that start at one of the sweep's clearances, or at the maker's.
+pub fn usual(sweep: Sweep, shop: Shop) -> List<Fit> {
+  claim every fit: Fit { result.has(fit) == fit.is_usual(sweep, shop) }
   claim go_from_tight_to_loose(result)
   claim result.is_empty() == (sweep.from + shop.tolerance_um + shop.wear_um > sweep.to)
   claim if shop.maker_um is some(maker_um) {
@@ -44,17 +45,17 @@ pub fn within(sweep: Sweep, shop: Shop) -> List<Fit> {
   starting_at(starts_in(sweep, shop), sweep, shop)
 }
 
-pub spec fn Fit.is_fallback(self, sweep: Sweep, shop: Shop, usual: [Fit]) -> Bool {
+pub spec fn Fit.is_fallback(self, sweep: Sweep, shop: Shop, usual_fits: [Fit]) -> Bool {
   @is_cut_within(sweep, shop)
-    and any fit in usual { @start_um == fit.loosest_new_um or @start_um == fit.worn_um }
+    and any fit in usual_fits { @start_um == fit.loosest_new_um or @start_um == fit.worn_um }
 }
 
 // The fits to fall back on, if none of the usual ones is acceptable.
-pub fn fallbacks(sweep: Sweep, shop: Shop, usual: [Fit]) -> List<Fit> {
-  claim every fit: Fit { result.has(fit) == fit.is_fallback(sweep, shop, usual) }
+pub fn fallbacks(sweep: Sweep, shop: Shop, usual_fits: [Fit]) -> List<Fit> {
+  claim every fit: Fit { result.has(fit) == fit.is_fallback(sweep, shop, usual_fits) }
   claim go_from_tight_to_loose(result)
 
-  var starts = usual.map(fit => fit.loosest_new_um) + usual.map(fit => fit.worn_um)
+  var starts = usual_fits.map(fit => fit.loosest_new_um) + usual_fits.map(fit => fit.worn_um)
   starts.sort()
   starts.dedup()
   starting_at(starts, sweep, shop)
@@ -84,70 +85,6 @@ fn starting_at(starts: [Clearance], sweep: Sweep, shop: Shop) -> List<Fit> {
   }
 
   fits
-}
-
-pub spec fn is_to_try(sweep: Sweep, fits: [Fit], clearance_um: Int) -> Bool {
-  sweep.includes(clearance_um) or any fit in fits {
-    clearance_um == fit.start_um
-      or clearance_um == fit.loosest_new_um
-      or clearance_um == fit.worn_um
-  }
-}
-
-// From tight to loose, and each just once.
-pub fn clearances_to_try(sweep: Sweep, fits: [Fit]) -> List<Clearance> {
-  claim every clearance_um: Clearance {
-    result.has(clearance_um) == is_to_try(sweep, fits, clearance_um)
-  }
-
-  claim are_ascending(result)
-
-  var clearances = sweep.clearances() + fits.map(fit => fit.start_um)
-  clearances += fits.map(fit => fit.loosest_new_um) + fits.map(fit => fit.worn_um)
-  clearances.sort()
-  clearances.dedup()
-  clearances
-}
-
-// A multiple of the diameter in millimeters over 20, rounded down, and at least 1.
-pub spec fn is_fine_step(diameter_mm: Millimeters, clearance_um: Int) -> Bool {
-  clearance_um % max(diameter_mm.floor().to_int_clamped(0, 100_000) / 20, 1) == 0
-}
-
-pub spec fn is_judged(
-  sweep: Sweep,
-  fits: [Fit],
-  diameter_mm: Millimeters,
-  clearance_um: Int,
-) -> Bool {
-  is_to_try(sweep, fits, clearance_um)
-    or (sweep.from <= clearance_um <= sweep.to and is_fine_step(diameter_mm, clearance_um))
-}
-
-// Those to try, and the sweep's fine steps, from tight to loose.
-pub fn clearances_to_judge(sweep: Sweep, fits: [Fit], diameter_mm: Millimeters) -> List<Clearance> {
-  claim every clearance_um: Clearance {
-    result.has(clearance_um) == is_judged(sweep, fits, diameter_mm, clearance_um)
-  }
-
-  claim are_ascending(result)
-
-  whole_mm = diameter_mm.floor().to_int(0, 100_000) else panic("a diameter is in range")
-  step_um = max(whole_mm / 20, 1)
-  var clearances = clearances_to_try(sweep, fits)
-  for at_um in sweep.from..sweep.to {
-    invariant every clearance_um: Clearance {
-      clearances.has(clearance_um)
-        == (is_to_try(sweep, fits, clearance_um)
-          or (sweep.from <= clearance_um < at_um and is_fine_step(diameter_mm, clearance_um)))
-    }
-
-    if at_um % step_um == 0 { clearances.push(at_um) }
-  }
-
-  clearances.sort()
-  clearances.dedup()
-  clearances
 }
 
 // The job doesn't say how cold the machine gets, so this stands for the coldest morning.

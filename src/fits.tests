@@ -1,36 +1,17 @@
-import ./bearings { Tolerance, Wear }
-
-fn shop_with(tolerance_um: Tolerance, wear_um: Wear) -> Shop {
-  Shop { shaft_growth_um_m_k: 0.0, sleeve_growth_um_m_k: 0.0, tolerance_um, wear_um }
-}
+import ./samples { shop_with }
 
 test "a fit may end at the sweep's end, but not beyond it" {
   sweep = Sweep { from: 200, to: 260, step: 20 }
-  expect within(sweep, shop_with(30, 30))
+  expect usual(sweep, shop_with(30, 30))
     == [Fit { start_um: 200, loosest_new_um: 230, worn_um: 260 }]
-  expect within(sweep, shop_with(30, 31)).is_empty()
-  expect within(sweep, shop_with(1, 0)).map(fit => fit.start_um) == [200, 220, 240]
-  expect within(sweep, shop_with(each(1, Int.max_value()), Int.max_value())).is_empty()
-  expect within(sweep, shop_with(Int.max_value(), 0)).is_empty()
-}
-
-test "the sweep is tried, and so is each fit's loosest new and worn clearance" {
-  sweep = Sweep { from: 100, to: 280, step: 40 }
-  expect clearances_to_try(sweep, within(sweep, shop_with(30, 100)))
-    == [100, 130, 140, 170, 180, 220, 230, 260, 270, 280]
-  expect clearances_to_try(sweep, within(sweep, shop_with(40, 0))) == sweep.clearances()
-}
-
-test "a fine step is the diameter over 20, rounded down, and at least 1" {
-  sweep = Sweep { from: 7, to: 13, step: 100 }
-  expect clearances_to_judge(sweep, [], each(0.01, 19.9, 39.99)) == [7, 8, 9, 10, 11, 12, 13]
-  expect clearances_to_judge(sweep, [], each(40.0, 59.99)) == [7, 8, 10, 12, 13]
-  expect clearances_to_judge(sweep, [], 63.4873) == [7, 9, 12, 13]
-  expect clearances_to_judge(sweep, [], 100_000.0) == [7, 13]
+  expect usual(sweep, shop_with(30, 31)).is_empty()
+  expect usual(sweep, shop_with(1, 0)).map(fit => fit.start_um) == [200, 220, 240]
+  expect usual(sweep, shop_with(each(1, Int.max_value()), Int.max_value())).is_empty()
+  expect usual(sweep, shop_with(Int.max_value(), 0)).is_empty()
 }
 
 fn starts_with_maker(maker_um: Clearance) -> List<Clearance> {
-  within(Sweep { from: 200, to: 290, step: 20 }, Shop { ..shop_with(30, 30), maker_um })
+  usual(Sweep { from: 200, to: 290, step: 20 }, shop_with(30, 30, maker_um))
     .map(fit => fit.start_um)
 }
 
@@ -41,25 +22,19 @@ test "a fit starts at the maker's clearance, just once, if it lies inside the sw
   expect starts_with_maker(each(1, 199, 231, 290, 1_000_000)) == [200, 220]
 }
 
-test "the maker's fit is tried at its start, loosest new and worn clearance, with all the rest" {
-  sweep = Sweep { from: 100, to: 280, step: 40 }
-  expect clearances_to_try(sweep, within(sweep, Shop { ..shop_with(30, 100), maker_um: 145 }))
-    == [100, 130, 140, 145, 170, 175, 180, 220, 230, 260, 270, 275, 280]
-}
-
 test "a fallback starts at a usual fit's loosest new or worn clearance, and ends inside the sweep" {
   sweep = Sweep { from: 100, to: 200, step: 60 }
-  shop = Shop { ..shop_with(10, 20), maker_um: 141 }
-  expect fallbacks(sweep, shop, within(sweep, shop)).map(fit => (fit.start_um, fit.worn_um))
+  shop = shop_with(10, 20, 141)
+  expect fallbacks(sweep, shop, usual(sweep, shop)).map(fit => (fit.start_um, fit.worn_um))
     == [(110, 140), (130, 160), (151, 181), (170, 200)]
 }
 
-const usual = Fit { start_um: 80, loosest_new_um: 105, worn_um: 105 }
+const from_80 = Fit { start_um: 80, loosest_new_um: 105, worn_um: 105 }
 
 test "bores are rounded into the fit" {
-  expect usual.bores_um(100.0) == (100_080, 100_105)
-  expect usual.bores_um(100.0125) == (100_093, 100_117)
-  expect Fit { ..usual, loosest_new_um: 81 }.bores_um(100.0125) == (100_093, 100_093)
+  expect from_80.bores_um(100.0) == (100_080, 100_105)
+  expect from_80.bores_um(100.0125) == (100_093, 100_117)
+  expect Fit { ..from_80, loosest_new_um: 81 }.bores_um(100.0125) == (100_093, 100_093)
 }
 
 // A thousand times 1.005 comes out under 1005, and a thousand times 2.007 over 2007.
@@ -67,7 +42,7 @@ test "an exact size isn't moved, and any other is, however its decimals are stor
   tenths = each(0, 1, 5, 9)
   for whole_um in 1000..3000 {
     diameter_mm = "{whole_um}{tenths}e-4".to_float() else panic("it's a number")
-    expect usual.bores_um(diameter_mm) == (whole_um + 80 + Int(tenths > 0), whole_um + 105)
+    expect from_80.bores_um(diameter_mm) == (whole_um + 80 + Int(tenths > 0), whole_um + 105)
   }
 }
 

@@ -7,8 +7,8 @@ import ./bearings { Clearance }
 import ./boring
 import ./candidates { meets_limits }
 import ./choice
-import ./fits
 import ./jobs { Job }
+import ./plans { Plan }
 import ./report
 
 // Solves the oil film in a plain bearing. JOB is a JSON file, or - for standard input.
@@ -92,8 +92,7 @@ fn bore(job: Job) -> Answer {
       and F64(job.sweep().to) <= 20.0 * job.bearing.diameter_mm)
 
   claim if succeeds and job.shop is some(shop) {
-    usual = fits.within(job.sweep(), shop)
-    found = boring.choose(job, usual, fits.fallbacks(job.sweep(), shop, usual))
+    found = boring.choose(job, Plan(job, shop))
     result.report == report.bore_order(job, shop, found)
       and result.is_acceptable == (found.best is not none)
   }
@@ -101,20 +100,20 @@ fn bore(job: Job) -> Answer {
   shop = job.shop else fail Mistake { message: "bore needs a job that has a `shop`" }
   sweep = job.sweep()
   check_thin_film(job, sweep.to)
-  allowed = fits.within(sweep, shop)
-  if allowed.is_empty() {
+  plan = Plan(job, shop)
+  if plan.usual.is_empty() {
     fail Mistake {
       message: "shop.tolerance_um of {shop.tolerance_um} and wear_um of {shop.wear_um} leave no fit between {sweep.from} and {sweep.to} um",
     }
   }
 
-  if shop.maker_um is some(maker_um) and not allowed.any(fit => fit.start_um == maker_um) {
+  if shop.maker_um is some(maker_um) and plan.makers is none {
     fail Mistake {
       message: "shop.maker_um of {maker_um} starts a fit of {shop.tolerance_um + shop.wear_um} um that doesn't lie between {sweep.from} and {sweep.to} um",
     }
   }
 
-  found = boring.choose(job, allowed, fits.fallbacks(sweep, shop, allowed))
+  found = boring.choose(job, plan)
   Answer { report: report.bore_order(job, shop, found), is_acceptable: found.best is not none }
 }
 

@@ -1,4 +1,5 @@
 // Jobs and runs for other modules' tests.
+import ./bearings { Clearance, Shop, Tolerance, Wear }
 import ./jobs { Job }
 import ./running { Figures, Run }
 
@@ -7,6 +8,11 @@ pub const pump_json: [u8] = embed "../examples/pump.json"
 // It needs a film of 4.8 um, feeds oil at 45 C and allows 75 C.
 pub fn pump() -> Job {
   jobs.parse(pump_json) catch _ { panic("the example reads") }
+}
+
+// Neither part grows as it warms.
+pub fn shop_with(tolerance_um: Tolerance, wear_um: Wear, maker_um: Clearance? = none) -> Shop {
+  Shop { shaft_growth_um_m_k: 0.0, sleeve_growth_um_m_k: 0.0, tolerance_um, wear_um, maker_um }
 }
 
 pub fn run_with(film_um: F64, temperature_c: F64) -> Run {
