@@ -1,4 +1,6 @@
 import ./bearings { Shop }
+import ./candidates { Candidate }
+import ./fits { Fit }
 import ./jobs { Sweep }
 import ./samples { pump, run_with, shop_with }
 
@@ -34,10 +36,11 @@ fn searched(films: Films, job: Job, shop: Shop) -> Boring {
     tried += plan.key_clearances(plan.usual).map(um => looked_up(films, oil, um))
   }
 
+  var survey = Survey(job, tried)
   loop {
-    best = find_leader(job, plan, tried) else return Boring { tried, best: none }
-    batch = best.next_batch(job, plan, tried) else return Boring { tried, best }
-    for um in batch.clearances { add_in_order(edit tried, looked_up(films, batch.oil, um)) }
+    best = ranking.find_leader(survey, plan) else return Boring { survey, best: none }
+    batch = next_batch(survey, plan, best) else return Boring { survey, best }
+    for um in batch.clearances { survey.add(looked_up(films, batch.oil, um)) }
   }
 }
 
@@ -49,8 +52,10 @@ fn looked_up(films: Films, oil: Size, clearance_um: Clearance) -> Candidate {
 // The oil, the fit's start and the renewal limit.
 fn offered(films: Films, shop: Shop, fine: FineStep = :too_long) -> (Int, Int, Int)? {
   job = job_with(shop, fine)
-  Boring { tried, best } = searched(films, job, shop)
-  best.map(offer => (Int(offer.oil), Int(offer.fit.start_um), Int(offer.renewal_um(job, tried))))
+  Boring { survey, best } = searched(films, job, shop)
+  best.map(
+    offer => (Int(offer.oil), Int(offer.fit.start_um), Int(findings.renewal_um(survey, offer)))
+  )
 }
 
 // The same, straight from the tickets' words, and with every fine step tried.
@@ -158,13 +163,13 @@ test "if the maker's fit is passed over, each oil's tightest rejected clearance 
   expect found.best is some(best) and best.fit.start_um != 100
   for oil, of_oil in spoiled {
     expect of_oil.find(4)
-      == found.tried[find_rejected(job, found.tried, oil, 100)].clearance_um / 10 - 10
+      == found.survey.tried[findings.find_rejected(found.survey, oil, 100)].clearance_um / 10 - 10
   }
 }
 
 // The oils and clearances that were tried, besides the sweep's own.
 fn extra_tries(films: Films, shop: Shop) -> List<(Int, Int)> {
-  searched(films, job_with(shop, :ten), shop).tried
+  searched(films, job_with(shop, :ten), shop).survey.tried
     .filter(candidate => not sweep.clearances().has(candidate.clearance_um))
     .map(candidate => (Int(candidate.oil), Int(candidate.clearance_um)))
 }
@@ -201,12 +206,12 @@ test "every oil is run at the sweep's clearances and at the fits' own, and the b
   found = choose(job, Plan(job, shop_with(10, 25)), coarse)
   best = found.best else panic("there's an acceptable fit")
   for oil in 0..3 {
-    expect found.tried
+    expect found.survey.tried
         .filter(candidate => candidate.oil == oil)
         .map(candidate => Int(candidate.clearance_um))
       == if oil == best.oil { List.filled_by(11, at => 150 + 5 * at) } else { [150, 160, 185, 200] }
   }
 
-  expect best.fit == fit and found.tried.has(candidates.assess(job, 1, 185, coarse))
-  expect found.tried.has(candidates.assess(job, best.oil, 195, coarse))
+  expect best.fit == fit and found.survey.tried.has(candidates.assess(job, 1, 185, coarse))
+  expect found.survey.tried.has(candidates.assess(job, best.oil, 195, coarse))
 }

@@ -93,7 +93,7 @@ fn bore(job: Job) -> Answer {
 
   claim if succeeds and job.shop is some(shop) {
     found = boring.choose(job, Plan(job, shop))
-    result.report == report.bore_order(job, shop, found)
+    result.report == report.bore_order(shop, found)
       and result.is_acceptable == (found.best is not none)
   }
 
@@ -114,7 +114,7 @@ fn bore(job: Job) -> Answer {
   }
 
   found = boring.choose(job, plan)
-  Answer { report: report.bore_order(job, shop, found), is_acceptable: found.best is not none }
+  Answer { report: report.bore_order(shop, found), is_acceptable: found.best is not none }
 }
 
 // Either the report is all that was printed and the code agrees with it, or the code is 3.

@@ -2,12 +2,14 @@
 import printf
 import unicode
 import ./bearings { Clearance, Shop }
-import ./boring { Boring, Offer }
+import ./boring { Boring }
 import ./candidates { Candidate, Fault, meets_limits }
 import ./choice { Choice }
+import ./findings
 import ./jobs { Job }
 import ./rounding { written }
 import ./running { Figures }
+import ./surveys { Offer, Survey }
 
 table Row      | label: Str {
   clearance    | "warm clearance (um)"
@@ -136,38 +138,41 @@ pub fn recommendation(job: Job, found: Choice) -> Text {
   "{text}{limits(job)}\n{figures_table(job, found.tried[best])}\n{survey_table(job, found.tried)}"
 }
 
-pub fn bore_order(job: Job, shop: Shop, found: Boring) -> Text {
+pub fn bore_order(shop: Shop, found: Boring) -> Text {
   claim if found.best is some(best) {
-    (smallest, largest) = best.fit.bores_um(job.bearing.diameter_mm)
-    oil = name_of(job.oils[best.oil].name)
+    (smallest, largest) = best.fit.bores_um(found.survey.job.bearing.diameter_mm)
+    oil = name_of(found.survey.job.oils[best.oil].name)
     sizes = "Bore to between {millimeters(smallest)} and {millimeters(largest)} mm at {written(shop.temperature_c, 0)} C, and use {oil}.\n"
     fit = "That is a cold clearance of {best.fit.start_um} to {best.fit.loosest_new_um} um.\n"
-    makers = if shop.maker_um is some(um) { makers_lines(job, um, best, found.tried) } else { "" }
-    life = "From new to {best.fit.worn_um} um, {worst_figures(job, best, found.tried)}.\n"
-    renewal = "Renew the bearing before it wears past {best.renewal_um(job, found.tried)} um.\n"
+    makers = if shop.maker_um is some(um) { makers_lines(found.survey, um, best) } else { "" }
+    life = "From new to {best.fit.worn_um} um, {worst_figures(found.survey, best)}.\n"
+    renewal =
+      "Renew the bearing before it wears past {findings.renewal_um(found.survey, best)} um.\n"
     result.starts_with("{sizes}{fit}{makers}{life}{renewal}")
   } else {
     result.starts_with("No listed oil is acceptable")
   }
 
   claim if found.best is some(best)
-      and best.fit.seizes_below_c(shop, job.bearing.diameter_mm) is some(lowest_c) {
+      and best.fit.seizes_below_c(shop, found.survey.job.bearing.diameter_mm) is some(lowest_c) {
     result.ends_with("Below {lowest_c} C the shaft may seize.\n")
   }
 
+  survey = found.survey
+  job = survey.job
   best = found.best else {
     whole_um = shop.tolerance_um + shop.wear_um
-    return "No listed oil is acceptable over a whole fit of {whole_um} um.\n{limits(job)}\n{survey_table(job, found.tried)}"
+    return "No listed oil is acceptable over a whole fit of {whole_um} um.\n{limits(job)}\n{survey_table(job, survey.tried)}"
   }
 
   fit = best.fit
   (smallest_um, largest_um) = fit.bores_um(job.bearing.diameter_mm)
-  renewal_um = best.renewal_um(job, found.tried)
+  renewal_um = findings.renewal_um(survey, best)
   var text = "Bore to between {millimeters(smallest_um)} and {millimeters(largest_um)} mm "
   text += "at {written(shop.temperature_c, 0)} C, and use {name_of(job.oils[best.oil].name)}.\n"
   text += "That is a cold clearance of {fit.start_um} to {fit.loosest_new_um} um.\n"
-  if shop.maker_um is some(maker_um) { text += makers_lines(job, maker_um, best, found.tried) }
-  text += "From new to {fit.worn_um} um, {worst_figures(job, best, found.tried)}.\n"
+  if shop.maker_um is some(maker_um) { text += makers_lines(survey, maker_um, best) }
+  text += "From new to {fit.worn_um} um, {worst_figures(survey, best)}.\n"
   text += "Renew the bearing before it wears past {renewal_um} um.\n"
   if renewal_um == job.sweep().to { text += "Nothing looser was tried.\n" }
   if fit.seizes_below_c(shop, job.bearing.diameter_mm) is some(lowest_c) {
@@ -177,7 +182,7 @@ pub fn bore_order(job: Job, shop: Shop, found: Boring) -> Text {
   text
 }
 
-fn makers_lines(job: Job, maker_um: Clearance, best: Offer, tried: [Candidate]) -> Text {
+fn makers_lines(survey: Survey, maker_um: Clearance, best: Offer) -> Text {
   claim if best.fit.start_um == maker_um {
     result == "The maker's clearance is {maker_um} um.\n"
   } else {
@@ -188,11 +193,11 @@ fn makers_lines(job: Job, maker_um: Clearance, best: Offer, tried: [Candidate]) 
 
   if best.fit.start_um == maker_um { return "The maker's clearance is {maker_um} um.\n" }
   var reasons = ""
-  for at, oil in job.oils {
-    rejected = tried[boring.find_rejected(job, tried, at, maker_um)]
+  for at, oil in survey.job.oils {
+    rejected = survey.tried[findings.find_rejected(survey, at, maker_um)]
 
     // The verdict holds the duties' names.
-    reasons += "  {name_of(oil.name)} at {rejected.clearance_um} um: {name_of(short_verdict(job, rejected))}\n"
+    reasons += "  {name_of(oil.name)} at {rejected.clearance_um} um: {name_of(short_verdict(survey.job, rejected))}\n"
   }
 
   "The maker's clearance is {maker_um} um, but no listed oil is acceptable over its fit.\n{reasons}"
@@ -202,8 +207,9 @@ fn millimeters(micrometers: Int) -> Text {
   "{micrometers / 1000}.{(micrometers % 1000).zero_pad(3)}"
 }
 
-fn worst_figures(job: Job, offer: Offer, tried: [Candidate]) -> Text {
-  (film_um, temperature_c) = offer.extremes(tried)
+fn worst_figures(survey: Survey, offer: Offer) -> Text {
+  job = survey.job
+  (film_um, temperature_c) = findings.extremes(survey, offer)
   film = written(rounding.film_um(film_um, least_film_um(job), parts: 10.0), 1)
   oil = written(rounding.whole_degrees_c(temperature_c, job.limits.max_temperature_c), 0)
   "the film is at least {film} um and the oil at most {oil} C"

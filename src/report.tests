@@ -175,10 +175,8 @@ fn order_for(job: Job, in_fit: [[Run; 2]; 3], looser: Run) -> Text {
   }
 
   best = Offer { oil: 1, fit: Fit { start_um: 110, loosest_new_um: 125, worn_um: 140 } }
-  bore_order(Job { ..job, clearances_um: Sweep { from: 100, to: 150, step: 10 } }, shop, Boring {
-    tried,
-    best,
-  })
+  survey = Survey(Job { ..job, clearances_um: Sweep { from: 100, to: 150, step: 10 } }, tried)
+  bore_order(shop, Boring { survey, best })
 }
 
 test "an order has the fit's own worst figures, in whichever duty and clearance they are" {
@@ -236,7 +234,7 @@ test "each oil's reason for passing over the maker's fit takes one line, whateve
   })
 
   best = Offer { oil: 1, fit: Fit { start_um: 140, loosest_new_um: 150, worn_um: 150 } }
-  expect makers_lines(job, 120, best, tried).lines() == [
+  expect makers_lines(Survey(job, tried), 120, best).lines() == [
     "The maker's clearance is 120 um, but no listed oil is acceptable over its fit.",
     "  VG\u{fffd}32 at 140 um: the film is too thin (slow roll, full\u{fffd}load); the oil is too hot (full\u{fffd}load)",
     "  VG 46 at 120 um: the film would be turbulent (full\u{fffd}load)",
