@@ -4,7 +4,7 @@
 // try the offer that leads, and the answer is known once that has nothing left to try.
 import parallel
 import ./bearings { Clearance, are_ascending }
-import ./candidates { meets_limits }
+import ./candidates { Runner, meets_limits }
 import ./choice
 import ./findings
 import ./grid { Resolution }
@@ -69,10 +69,14 @@ pub fn choose(job: Job, plan: Plan, resolution: Resolution = grid.standard) -> B
     result.survey.rejects_all([makers])
   }
 
-  var survey = Survey(job, choice.try_every_oil(job, plan.key_clearances(plan.usual), resolution))
+  search(job, plan, (oil, um) => candidates.run_duties(job, oil, um, resolution))
+}
+
+fn search(job: Job, plan: Plan, runner: Runner) -> Boring {
+  var survey = Survey(job, choice.try_every_oil(job, plan.key_clearances(plan.usual), runner))
   loop {
     invariant identical(survey.job, job)
-    invariant every candidate in survey.tried { candidate.is_run_in_every_duty(job, resolution) }
+    invariant every candidate in survey.tried { candidate.is_run_by(job, runner) }
     invariant every oil in 0..job.oils.size {
       every clearance_um in plan.key_clearances(plan.usual) { survey.has_tried(oil, clearance_um) }
     }
@@ -87,7 +91,7 @@ pub fn choose(job: Job, plan: Plan, resolution: Resolution = grid.standard) -> B
     best = ranking.find_leader(survey, plan) else return Boring { survey, best: none }
     batch = next_batch(survey, plan, best) else return Boring { survey, best }
     spec before = survey
-    batch.add_to(edit survey, resolution)
+    batch.add_to(edit survey, runner)
     prove if before.rejects_all(plan.usual) { survey.rejects_all(plan.usual) }
   }
 }
@@ -181,18 +185,17 @@ fn untried(
   })
 }
 
-fn Batch.add_to(self, edit survey: Survey, resolution: Resolution) {
+fn Batch.add_to(self, edit survey: Survey, runner: Runner) {
   proved require @is_new_to(survey)
 
   claim identical(survey.job, old survey.job)
   claim every candidate in old survey.tried { is_among(candidate, survey.tried) }
   claim every candidate in survey.tried {
     is_among(candidate, old survey.tried)
-      or (@clearances.has(candidate.clearance_um)
-        and candidate.is_run_in_every_duty(survey.job, resolution))
+      or (@clearances.has(candidate.clearance_um) and candidate.is_run_by(survey.job, runner))
   }
 
-  more = parallel.map(@clearances, um => candidates.assess(survey.job, @oil, um, resolution))
+  more = parallel.map(@clearances, um => candidates.assess_by(runner, @oil, um))
   for at, added in more {
     invariant every candidate in survey.tried {
       is_among(candidate, old survey.tried) or is_among(candidate, more[..at])

@@ -1,5 +1,4 @@
 import ./bearings { Shop }
-import ./candidates { Candidate }
 import ./fits { Fit }
 import ./jobs { Sweep }
 import ./samples { pump, run_with, shop_with }
@@ -28,37 +27,23 @@ fn job_with(shop: Shop, fine: FineStep) -> Job {
   job
 }
 
-// Goes as `choose` does, but looks each film up.
-fn searched(films: Films, job: Job, shop: Shop) -> Boring {
-  plan = Plan(job, shop)
-  var tried = List<Candidate>()
-  for oil in 0..3 {
-    tried += plan.key_clearances(plan.usual).map(um => looked_up(films, oil, um))
-  }
-
-  var survey = Survey(job, tried)
-  loop {
-    best = ranking.find_leader(survey, plan) else return Boring { survey, best: none }
-    batch = next_batch(survey, plan, best) else return Boring { survey, best }
-    for um in batch.clearances { survey.add(looked_up(films, batch.oil, um)) }
-  }
-}
-
-fn looked_up(films: Films, oil: Size, clearance_um: Clearance) -> Candidate {
-  runs = [run_with(50.0, 46.0), run_with(F64(films[oil][clearance_um / 10 - 10]), 46.0)]
-  Candidate { oil, clearance_um, runs }
+// Runs the real search, but looks each film up instead of solving it.
+fn searched(films: Films, shop: Shop, fine: FineStep) -> Boring {
+  job = job_with(shop, fine)
+  search(job, Plan(job, shop), (oil, clearance_um) => {
+    [run_with(50.0, 46.0), run_with(F64(films[oil][clearance_um / 10 - 10]), 46.0)]
+  })
 }
 
 // The oil, the fit's start and the renewal limit.
 fn offered(films: Films, shop: Shop, fine: FineStep = :too_long) -> (Int, Int, Int)? {
-  job = job_with(shop, fine)
-  Boring { survey, best } = searched(films, job, shop)
+  Boring { survey, best } = searched(films, shop, fine)
   best.map(
     offer => (Int(offer.oil), Int(offer.fit.start_um), Int(findings.renewal_um(survey, offer)))
   )
 }
 
-// The same, straight from the tickets' words, and with every fine step tried.
+// The same, from a plain model of README.md's rules for `bore`, which tries every fine step.
 fn plainly_offered(films: Films, shop: Shop, fine: FineStep) -> (Int, Int, Int)? {
   whole_um = shop.tolerance_um + shop.wear_um
   var usual = swept.filter(start => start + whole_um <= 170)
@@ -98,7 +83,7 @@ fn plainly_best(films: Films, shop: Shop, fine: FineStep, starts: [Int]) -> (Int
   ranked.min().map(((_, _, oil, start, renewal)) => (oil, start, renewal))
 }
 
-test "the offer and its renewal limit are those that the ticket's words give" (
+test "the offer and its renewal limit are those of a plain model" (
   films: Films,
   tolerance: Tens,
   wear: Tens,
@@ -157,9 +142,7 @@ test "if the maker's fit is passed over, each oil's tightest rejected clearance 
   var spoiled = films
   for oil, at in thin { spoiled[oil][at] = 4 }
   for edit film in spoiled[0][4..] { film = 8 }
-  shop = shop_with(30, 0, 100)
-  job = job_with(shop, :ten)
-  found = searched(spoiled, job, shop)
+  found = searched(spoiled, shop_with(30, 0, 100), :ten)
   expect found.best is some(best) and best.fit.start_um != 100
   for oil, of_oil in spoiled {
     expect of_oil.find(4)
@@ -169,7 +152,7 @@ test "if the maker's fit is passed over, each oil's tightest rejected clearance 
 
 // The oils and clearances that were tried, besides the sweep's own.
 fn extra_tries(films: Films, shop: Shop) -> List<(Int, Int)> {
-  searched(films, job_with(shop, :ten), shop).survey.tried
+  searched(films, shop, :ten).survey.tried
     .filter(candidate => not sweep.clearances().has(candidate.clearance_um))
     .map(candidate => (Int(candidate.oil), Int(candidate.clearance_um)))
 }

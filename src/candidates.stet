@@ -18,8 +18,34 @@ pub fn assess(
   claim result.oil == oil and result.clearance_um == clearance_um
   claim result.is_run_in_every_duty(job, resolution)
 
-  runs = job.duties.map(duty => setup(job, oil, clearance_um, duty).run(resolution))
-  Candidate { oil, clearance_um, runs }
+  Candidate { oil, clearance_um, runs: run_duties(job, oil, clearance_um, resolution) }
+}
+
+pub fn run_duties(
+  job: Job,
+  oil: Size,
+  clearance_um: Clearance,
+  resolution: Resolution,
+) -> List<Run> {
+  require oil < job.oils.size
+
+  claim Candidate { oil, clearance_um, runs: result }.is_run_in_every_duty(job, resolution)
+
+  job.duties.map(duty => setup(job, oil, clearance_um, duty).run(resolution))
+}
+
+// Gives the runs of one oil at one clearance. A search takes this as a parameter, so that a test
+// can look its runs up instead of solving them.
+pub type Runner = pure fn(Size, Clearance) -> List<Run>
+
+pub fn assess_by(runner: Runner, oil: Size, clearance_um: Clearance) -> Candidate {
+  Candidate { oil, clearance_um, runs: runner(oil, clearance_um) }
+}
+
+pub spec fn Candidate.is_run_by(self, job: Job, runner: Runner) -> Bool {
+  @oil < job.oils.size
+    and assess_by(runner, @oil, @clearance_um) returns _
+    and identical(self, assess_by(runner, @oil, @clearance_um))
 }
 
 pub spec fn Candidate.is_run_in_every_duty(self, job: Job, resolution: Resolution) -> Bool {

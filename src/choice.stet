@@ -1,7 +1,7 @@
 // Tries every oil at every clearance, and picks the best.
 import parallel
 import ./bearings { Clearance, are_ascending }
-import ./candidates { Candidate, meets_limits }
+import ./candidates { Candidate, Runner, meets_limits }
 import ./grid { Resolution }
 import ./jobs { Job }
 
@@ -42,7 +42,10 @@ pub fn choose(job: Job, resolution: Resolution = grid.standard) -> Choice {
   claim (result.best is not none) == result.tried.any(candidate => candidate.is_acceptable(job))
   claim if result.best is some(best) { has_most_room(job, result.tried, best) }
 
-  tried = try_every_oil(job, job.sweep().clearances(), resolution)
+  tried = try_every_oil(job, job.sweep().clearances(), (oil, clearance_um) => {
+    candidates.run_duties(job, oil, clearance_um, resolution)
+  })
+
   Choice { best: find_best(job, tried), tried }
 }
 
@@ -58,15 +61,15 @@ pub spec fn is_complete(job: Job, clearances: [Clearance], tried: [Candidate]) -
     }
 }
 
-pub fn try_every_oil(job: Job, clearances: [Clearance], resolution: Resolution) -> List<Candidate> {
+pub fn try_every_oil(job: Job, clearances: [Clearance], runner: Runner) -> List<Candidate> {
   proved require are_ascending(clearances)
 
-  claim every candidate in result { candidate.is_run_in_every_duty(job, resolution) }
+  claim every candidate in result { candidate.is_run_by(job, runner) }
   claim is_complete(job, clearances, result)
   claim is_in_order(result)
 
   tried = parallel.filled_by(job.oils.size * clearances.size, at => {
-    candidates.assess(job, at / clearances.size, clearances[at % clearances.size], resolution)
+    candidates.assess_by(runner, at / clearances.size, clearances[at % clearances.size])
   })
 
   prove every oil in 0..job.oils.size {
