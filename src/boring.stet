@@ -49,7 +49,9 @@ pub fn choose(job: Job, plan: Plan, resolution: Resolution = grid.standard) -> B
     result.survey.rejects_all(plan.usual) and result.survey.rejects_all(plan.fallbacks)
   }
 
-  // Every fine step from the fit's start to its renewal limit was run, and passes in every duty.
+  // The renewal limit is inside the sweep. Every fine step from the fit's start to there was run,
+  // and passes in every duty.
+  claim if result.best is some(best) { findings.renewal_um(result.survey, best) <= plan.sweep.to }
   claim if result.best is some(best) {
     every clearance_um in best.fit.start_um..=findings.renewal_um(result.survey, best) {
       if plan.is_fine_step(clearance_um) {
@@ -99,27 +101,22 @@ fn search(job: Job, plan: Plan, runner: Runner) -> Boring {
 // No checkpoint is left untried, from the leader's start to its first rejected clearance. If the
 // maker's fit is passed over, the same goes for each oil inside that fit.
 spec fn has_nothing_to_try(survey: Survey, plan: Plan, leader: Offer) -> Bool {
-  checkpoints = plan.checkpoints(leader.fit)
-  is_tried_up_to(survey, checkpoints, leader, plan.sweep.to)
-    and if plan.makers is some(makers) and makers != leader.fit {
-      every oil in 0..survey.job.oils.size {
-        is_tried_up_to(survey, checkpoints, Offer { oil, fit: makers }, makers.worn_um)
-      }
-    }
-}
-
-spec fn is_tried_up_to(
-  survey: Survey,
-  checkpoints: [Clearance],
-  offer: Offer,
-  loosest_um: Int,
-) -> Bool {
-  every clearance_um in checkpoints {
-    if offer.fit.start_um <= clearance_um <= loosest_um
-        and survey.holds_up_to(offer, clearance_um) {
-      survey.has_tried(offer.oil, clearance_um)
+  every clearance_um: Clearance {
+    if plan.is_checkpoint(leader.fit, clearance_um) {
+      not is_still_to_try(survey, leader, plan.sweep.to, clearance_um)
+        and if plan.makers is some(makers) and makers != leader.fit {
+          every oil in 0..survey.job.oils.size {
+            not is_still_to_try(survey, Offer { oil, fit: makers }, makers.worn_um, clearance_um)
+          }
+        }
     }
   }
+}
+
+spec fn is_still_to_try(survey: Survey, offer: Offer, loosest_um: Int, clearance_um: Int) -> Bool {
+  offer.fit.start_um <= clearance_um <= loosest_um
+    and survey.holds_up_to(offer, clearance_um)
+    and not survey.has_tried(offer.oil, clearance_um)
 }
 
 // Clearances at which one oil is still to be tried.
@@ -172,10 +169,11 @@ fn untried(
   offer: Offer,
   loosest_um: Int,
 ) -> List<Clearance> {
-  claim result.is_empty() == is_tried_up_to(survey, checkpoints, offer, loosest_um)
   claim if are_ascending(checkpoints) { are_ascending(result) }
-  claim every clearance_um in result {
-    checkpoints.has(clearance_um) and not survey.has_tried(offer.oil, clearance_um)
+  claim every clearance_um: Clearance {
+    result.has(clearance_um)
+      == (checkpoints.has(clearance_um)
+        and is_still_to_try(survey, offer, loosest_um, clearance_um))
   }
 
   checkpoints.filter(clearance_um => {
