@@ -158,8 +158,8 @@ test "figures aren't shown if rounding has lost track of the oil" {
     setup.duty = Duty { name: "creep", load_n: 7.7e-6, speed_rpm: 0.0065 + 0.0005 * F64(step) }
     match setup.run() {
       :steady(figures) => {
-        oil = setup.try_at(figures.temperature_c, grid.standard).rest.film
-        expect oil.supply_flow.is_near(oil.end_flow, 1e-3 * oil.end_flow)
+        solved = setup.try_at(figures.temperature_c, grid.standard).rest.film
+        expect solved.supply_flow.is_near(solved.end_flow, 1e-3 * solved.end_flow)
       }
       :troubled(reason) => {
         expect reason == :unsettled
@@ -206,7 +206,7 @@ test "a film solved at the reported place and viscosity has the reported figures
   gap = 75e-6
   speed = 40.0 * pi
   groove = grid.Groove { angle: way * pi * 10.0 / 9.0, half_arc: pi / 18.0, half_length: 0.8 }
-  oil = film.solve(
+  solved = film.solve(
     grid.Sleeve { half_length: 0.9, grooves: [groove] },
     grid.Position {
       eccentricity: 1.0 - figures.film_um * 1e-6 / gap,
@@ -220,12 +220,12 @@ test "a film solved at the reported place and viscosity has the reported figures
     rough,
   )
 
-  push_n = oil.force().size() * radius * radius
+  push_n = solved.force().size() * radius * radius
   expect push_n.is_near(load_n, 0.0012 * load_n)
-  expect grid.shortest_turn(way * oil.force().angle() - 7.0 * pi / 6.0).abs() < 0.0012
-  fed_m3_s = oil.supply_flow * speed * radius * radius * gap / 2.0
+  expect grid.shortest_turn(way * solved.force().angle() - 7.0 * pi / 6.0).abs() < 0.0012
+  fed_m3_s = solved.supply_flow * speed * radius * radius * gap / 2.0
   expect figures.flow_l_min.is_near(fed_m3_s * 60_000.0, 1e-6)
-  rise = oil.torque() * radius * radius * gap * speed / (fed_m3_s * 900.0 * 1800.0)
+  rise = solved.torque() * radius * radius * gap * speed / (fed_m3_s * 900.0 * 1800.0)
   expect figures.temperature_c.is_near(45.0 + rise, 0.001 * (rise + 1.0))
 }
 

@@ -35,15 +35,15 @@ fn slack(load: Force, given: Pressures) -> F64 {
   1e-3 * load.size() + 1e-4 * given.supply + 1e-8 * given.unit
 }
 
-fn carries(oil: Film, load: Force, given: Pressures) -> Bool {
-  oil.force().plus(load).size() <= slack(load, given)
+fn carries(solved: Film, load: Force, given: Pressures) -> Bool {
+  solved.force().plus(load).size() <= slack(load, given)
 }
 
 // This repeats the tolerance on purpose, so that a looser `slack` fails the proof.
-pub spec fn is_in_balance(oil: Film, load: Force) -> Bool {
-  push = oil.force()
+pub spec fn is_in_balance(solved: Film, load: Force) -> Bool {
+  push = solved.force()
   (push.x + load.x).hypot(push.y + load.y)
-    <= 1e-3 * load.x.hypot(load.y) + 1e-4 * oil.given.supply + 1e-8 * oil.given.unit
+    <= 1e-3 * load.x.hypot(load.y) + 1e-4 * solved.given.supply + 1e-8 * solved.given.unit
 }
 
 // The load is in pascals * radius^2.
