@@ -248,7 +248,7 @@ test "turbulence is judged at the running temperature" {
   setup.clearance_um = 250
   setup.duty.speed_rpm = 17_669.0
   expect setup.is_laminar(60.0, 14.01) and not setup.is_laminar(60.0, 13.99)
-  expect setup.balance_heat(rough, 60.0).1.viscosity_cst < 13.9
+  expect setup.home_in(60.0, rough).1.viscosity_cst < 13.9
   expect setup.run(rough) == :troubled(:turbulent)
 }
 
