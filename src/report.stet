@@ -7,7 +7,7 @@ import ./candidates { Candidate, Fault, meets_limits }
 import ./choice { Choice }
 import ./findings
 import ./jobs { Job }
-import ./rounding { written }
+import ./rounding { Precision, written }
 import ./running { Figures }
 import ./surveys { Offer, Survey }
 
@@ -28,12 +28,10 @@ table Row      | label: Str {
 fn Row.cell(self, job: Job, figures: Figures) -> Text {
   match self {
     :clearance => figures.warm_clearance_um.to_fixed(1)
-    :film => written(rounding.film_um(figures.film_um, least_film_um(job)), 2)
+    :film => shown_film(job, figures.film_um, :hundredths)
     :film_angle => figures.film_deg.round().floor_mod(360.0).to_fixed(0)
     :eccentricity => figures.eccentricity.to_fixed(3)
-    :temperature => {
-      written(rounding.temperature_c(figures.temperature_c, job.limits.max_temperature_c), 1)
-    }
+    :temperature => shown_temperature(job, figures.temperature_c, :tenths)
     :viscosity => three_digits(figures.viscosity_cst)
     :friction => three_digits(figures.friction_w)
     :torque => three_digits(figures.torque_nm)
@@ -41,6 +39,15 @@ fn Row.cell(self, job: Job, figures: Figures) -> Text {
     :peak => three_digits(figures.peak_pa / 1000.0)
     :lowest => written(rounding.lowest_kpa(figures.lowest_pa, job.supply.cavitation_kpa), 0)
   }
+}
+
+fn shown_film(job: Job, film_um: F64, precision: Precision) -> Text {
+  written(rounding.film_um(film_um, least_film_um(job), precision), precision.places)
+}
+
+fn shown_temperature(job: Job, temperature_c: F64, precision: Precision) -> Text {
+  rounded = rounding.temperature_c(temperature_c, job.limits.max_temperature_c, precision)
+  written(rounded, precision.places)
 }
 
 // A clock's bearing and a mill's differ by many powers of ten, so no one count of places suits
@@ -208,10 +215,9 @@ fn millimeters(micrometers: Int) -> Text {
 }
 
 fn worst_figures(survey: Survey, offer: Offer) -> Text {
-  job = survey.job
   (film_um, temperature_c) = findings.extremes(survey, offer)
-  film = written(rounding.film_um(film_um, least_film_um(job), parts: 10.0), 1)
-  oil = written(rounding.whole_degrees_c(temperature_c, job.limits.max_temperature_c), 0)
+  film = shown_film(survey.job, film_um, :tenths)
+  oil = shown_temperature(survey.job, temperature_c, :whole)
   "the film is at least {film} um and the oil at most {oil} C"
 }
 

@@ -1,49 +1,61 @@
 // Rounds a figure for the report, so that it never flatters, and never seems to break a limit that
 // it meets. Where rounding would take a figure past its limit, the limit is shown in its place.
 
-// To a hundredth, or to a tenth if `parts` is 10.
-pub fn film_um(found: F64, least: F64, parts: F64 = 100.0) -> F64 {
-  require parts == 100.0 or parts == 10.0
+pub table Precision | places: Int {
+  whole             | 0
+  tenths            | 1
+  hundredths        | 2
+}
 
-  claim if 0.0 <= found <= 1e6 and parts == 100.0 { found - 0.010_001 < result <= found }
-  claim if 0.0 <= found <= 1e6 and parts == 10.0 { found - 0.100_001 < result <= found }
+pub fn film_um(found: F64, least: F64, precision: Precision) -> F64 {
+  claim if 0.0 <= found <= 1e6 { found - precision.most_moved() < result <= found }
   claim if 0.0 <= found <= 1e6 { (result >= least) == (found >= least) }
 
+  rounded = precision.round_down(found)
+  if rounded < least <= found { least } else { rounded }
+}
+
+pub fn temperature_c(found: F64, most: F64, precision: Precision) -> F64 {
+  claim if -100.0 <= found <= 1000.0 { found <= result < found + precision.most_moved() }
+  claim if -100.0 <= found <= 1000.0 and precision is :whole { result <= found.ceil() }
+  claim if -100.0 <= found <= 1000.0 { (result <= most) == (found <= most) }
+
+  rounded = precision.round_up(found)
+  if found <= most < rounded { most } else { rounded }
+}
+
+fn Precision.round_down(self, value: F64) -> F64 {
+  claim if value.abs() <= 1e6 { value - @most_moved() < result <= value }
+
+  if self is :whole { return value.floor() }
+
   // The product is rounded too, so just its floor could be a little high.
-  nearest = (found * parts).round()
-  prove if 0.0 <= found <= 1e6 { (nearest / parts - found).abs() <= 0.501 / parts } by {
+  parts = if self is :tenths { 10.0 } else { 100.0 }
+  nearest = (value * parts).round()
+  prove if value.abs() <= 1e6 { (nearest / parts - value).abs() <= 0.501 / parts } by {
     cases parts == 10.0
   }
 
-  prove if 0.0 <= found <= 1e6 {
+  prove if value.abs() <= 1e6 {
     (nearest / parts - (nearest - 1.0) / parts - 1.0 / parts).abs() <= 1e-8
   } by {
     cases parts == 10.0
   }
 
-  rounded = if nearest / parts > found { (nearest - 1.0) / parts } else { nearest / parts }
-  if rounded < least <= found { least } else { rounded }
+  if nearest / parts > value { (nearest - 1.0) / parts } else { nearest / parts }
 }
 
-pub fn temperature_c(found: F64, most: F64) -> F64 {
-  claim if -100.0 <= found <= 1000.0 { found <= result < found + 0.100_001 }
-  claim if -100.0 <= found <= 1000.0 { (result <= most) == (found <= most) }
+fn Precision.round_up(self, value: F64) -> F64 {
+  if self is :whole { value.ceil() } else { -@round_down(-value) }
+}
 
-  nearest = (found * 10.0).round()
-  prove if -100.0 <= found <= 1000.0 { (nearest / 10.0 - found).abs() <= 0.0501 }
-  prove if -100.0 <= found <= 1000.0 {
-    ((nearest + 1.0) / 10.0 - nearest / 10.0 - 0.1).abs() <= 1e-9
+// One step, and a millionth for the arithmetic.
+spec fn Precision.most_moved(self) -> F64 {
+  match self {
+    :whole => 1.000_001
+    :tenths => 0.100_001
+    :hundredths => 0.010_001
   }
-
-  rounded = if nearest / 10.0 < found { (nearest + 1.0) / 10.0 } else { nearest / 10.0 }
-  if found <= most < rounded { most } else { rounded }
-}
-
-pub fn whole_degrees_c(found: F64, most: F64) -> F64 {
-  claim if -100.0 <= found <= 1000.0 { found <= result <= found.ceil() }
-  claim if -100.0 <= found <= 1000.0 { (result <= most) == (found <= most) }
-
-  if found <= most < found.ceil() { most } else { found.ceil() }
 }
 
 // To the nearest pascal. A pressure that really was below the cavitation pressure isn't raised.
