@@ -84,8 +84,6 @@ pub fn Force.toward(angle: F64, size: F64) -> Force {
 
 pub fn Force.plus(self, other: Force) -> Force { Force { x: @x + other.x, y: @y + other.y } }
 
-pub fn Force.minus(self, other: Force) -> Force { Force { x: @x - other.x, y: @y - other.y } }
-
 pub fn Force.size(self) -> F64 { @x.hypot(@y) }
 
 pub fn Force.angle(self) -> F64 { @y.atan2(@x) }

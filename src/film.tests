@@ -1,6 +1,8 @@
 import math { pi, tau }
 import ./grid { Groove }
 
+fn Force.minus(self, other: Force) -> Force { Force { x: @x - other.x, y: @y - other.y } }
+
 fn pressure_at(film: Film, angle: F64, ring: Int) -> (F64, F64) {
   sector = film.grid.sectors.find_min_by(each_one => {
     grid.shortest_turn(each_one.middle() - angle).abs()
