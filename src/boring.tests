@@ -1,7 +1,7 @@
 import ./bearings { Shop }
 import ./fits { Fit }
 import ./jobs { Sweep }
-import ./samples { pump, run_with, shop_with }
+import ./samples { coarse, pump, run_with, shop_with }
 
 const sweep = Sweep { from: 100, to: 170, step: 20 }
 const swept = [100, 120, 140, 160, 170]
@@ -183,7 +183,6 @@ test "a fallback is given only if no usual fit is acceptable" {
 
 test "every oil is run at the sweep's clearances and at the fits' own, and the best at fine steps" {
   set_time_limit(120s)
-  coarse = Resolution { around: 24, along: 3 }
   job = Job { ..pump(), clearances_um: Sweep { from: 150, to: 200, step: 50 } }
   fit = Fit { start_um: 150, loosest_new_um: 160, worn_um: 185 }
   found = choose(job, Plan(job, shop_with(10, 25)), coarse)

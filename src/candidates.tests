@@ -1,4 +1,4 @@
-import ./samples { pump, run_with }
+import ./samples { coarse, pump, run_with }
 
 test "a run at a limit passes, and one just past it doesn't" {
   needed = needed_film_um(pump())
@@ -18,7 +18,6 @@ test "one bad duty rejects a candidate, wherever it comes" {
 
 test "each duty is run with the candidate's own oil and clearance" {
   job = pump()
-  coarse = Resolution { around: 24, along: 3 }
   for at, run in assess(job, 2, 170, coarse).runs {
     :steady(figures) = run else panic("it runs steadily")
     expect job.oils[2].cst_at(figures.temperature_c) == figures.viscosity_cst

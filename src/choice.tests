@@ -1,5 +1,5 @@
 import ./jobs { Sweep }
-import ./samples { pump, run_with }
+import ./samples { coarse, pump, run_with }
 
 // The pump's limits are 4.8 um and 75 C, so these fall on both sides of each.
 type Film = Int where 3 <= it <= 12
@@ -56,7 +56,6 @@ test "a range stops at a rejected clearance and at another oil, and a tie goes t
 }
 
 test "every oil is tried at every clearance, in order" {
-  coarse = Resolution { around: 24, along: 3 }
   job = Job { ..pump(), clearances_um: Sweep { from: 100, to: 160, step: 60 } }
   tried = choose(job, coarse).tried
   expect tried.map(candidate => (candidate.oil, candidate.clearance_um))

@@ -1,5 +1,6 @@
 import math { pi, tau }
 import ./grid { Groove }
+import ./samples { share }
 
 fn Force.minus(self, other: Force) -> Force { Force { x: @x - other.x, y: @y - other.y } }
 
@@ -31,8 +32,6 @@ test "a groove all around feeds the flow that the handbook formula gives" {
   expect film.end_flow.is_near(expected, 0.005 * expected)
 }
 
-fn share(part: u8) -> F64 { (F64(part) + 1.0) / 256.0 }
-
 data AnyGroove { center: u8, arc: u8, length: u8 }
 
 test "no pressure is below cavitation, no oil is lost, and the first guess doesn't matter" (
@@ -55,13 +54,13 @@ test "no pressure is below cavitation, no oil is lost, and the first guess doesn
   sleeve = Sleeve { half_length: 1.0, grooves }
   position = Position { eccentricity: 0.999 * share(off_center), angle: tau * share(toward) }
   given = Pressures { unit: 1000.0, supply: F64(supply), cavitation: -F64(suction) }
-  coarse = Resolution { around: 16, along: 2 }
-  film = solve(sleeve, position, given, coarse)
+  very_coarse = Resolution { around: 16, along: 2 }
+  film = solve(sleeve, position, given, very_coarse)
   expect film.pressures.all(pressure => pressure >= given.cavitation)
   expect film.supply_flow.is_near(film.end_flow, 1e-6 * (1.0 + film.end_flow.abs()))
 
-  elsewhere = solve(sleeve, Position { eccentricity: 0.7, angle: 1.0 }, given, coarse)
-  again = solve(sleeve, position, given, coarse, elsewhere)
+  elsewhere = solve(sleeve, Position { eccentricity: 0.7, angle: 1.0 }, given, very_coarse)
+  again = solve(sleeve, position, given, very_coarse, elsewhere)
   for cell, pressure in film.pressures {
     expect again.pressures[cell].is_near(pressure, 1e-6 * (given.unit + pressure.abs()))
   }

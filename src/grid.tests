@@ -1,4 +1,4 @@
-fn share(part: u8) -> F64 { (F64(part) + 1.0) / 256.0 }
+import ./samples { share }
 
 test "the cells cover the sleeve, and those marked as groove have the groove's exact area" (
   center: i16,

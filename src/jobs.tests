@@ -1,8 +1,7 @@
-const example: [u8] = embed "../examples/pump.json"
-const stainless: [u8] = embed "../examples/stainless.json"
+import ./samples { pump_json, stainless_json }
 
 test "the example reads, with its defaults" {
-  job = parse(example)
+  job = parse(pump_json)
   expect job.limits.roughness_factor == 4.0 and job.duties[0].load_deg == 0.0
   expect job.oils.map(oil => oil.density_kg_m3) == [860.0, 870.0, 875.0]
   expect job.sweep().clearances().size == 25
@@ -32,12 +31,12 @@ table Mistake   | right: Str                | wrong: Str                      | 
 
 test "a mistake in a job is refused, and named" {
   mistake = each(Mistake.all)
-  expect refusal(example.replace(mistake.right, mistake.wrong)).contains(mistake.message)
+  expect refusal(pump_json.replace(mistake.right, mistake.wrong)).contains(mistake.message)
 }
 
 test "a shop reads, with its defaults" {
-  expect parse(example).shop is none
-  expect parse(stainless.replace(",\n    \"wear_um\": 60", "")).shop == Shop {
+  expect parse(pump_json).shop is none
+  expect parse(stainless_json.replace(",\n    \"wear_um\": 60", "")).shop == Shop {
     temperature_c: 20.0,
     shaft_growth_um_m_k: 17.0,
     sleeve_growth_um_m_k: 10.5,
@@ -62,15 +61,15 @@ table ShopMistake | right: Str                      | wrong: Str              | 
 
 test "a bad or missing value in a shop is refused, and named" {
   mistake = each(ShopMistake.all)
-  expect refusal(stainless.replace(mistake.right, mistake.wrong)).contains(mistake.named)
+  expect refusal(stainless_json.replace(mistake.right, mistake.wrong)).contains(mistake.named)
 }
 
 fn with_maker(value: Str) -> List<u8> {
-  stainless.replace(`"wear_um": 60`, "\"wear_um\": 60, \"maker_um\": {value}")
+  stainless_json.replace(`"wear_um": 60`, "\"wear_um\": 60, \"maker_um\": {value}")
 }
 
 test "a maker's clearance is optional, and has the range of any other clearance" {
-  expect parse(stainless).shop?.maker_um is none
+  expect parse(stainless_json).shop?.maker_um is none
   for good in [1, 165, 1_000_000] { expect parse(with_maker("{good}")).shop?.maker_um == good }
   for bad in ["0", "-165", "1000001", "165.5", `"165"`, "true", "1e999"] {
     expect refusal(with_maker(bad)).contains("shop.maker_um")
@@ -79,7 +78,7 @@ test "a maker's clearance is optional, and has the range of any other clearance"
 
 test "a job needs a duty, an oil and a groove" {
   name = each("duties", "oils", "grooves")
-  text = example.utf8() else panic("it's text")
+  text = pump_json.utf8() else panic("it's text")
   (before, some(rest)) = text.cut_text("\"{name}\": [") else panic("it has that list")
   closing = if name == "grooves" { "\n    ]" } else { "\n  ]" }
   (_, some(after)) = rest.cut_text(closing) else panic("the list ends")
@@ -95,7 +94,7 @@ test "a sweep tries both of its ends" {
 }
 
 test "a job that gives no clearances gets the usual sweep for its diameter" {
-  job = parse(example.replace(`"clearances_um": { "from": 60, "to": 300, "step": 10 },`, ""))
+  job = parse(pump_json.replace(`"clearances_um": { "from": 60, "to": 300, "step": 10 },`, ""))
   expect job.sweep() == Sweep { from: 50, to: 300, step: 10 }
 }
 

@@ -1,7 +1,7 @@
 // These tests run the real main on a simulated machine.
 import json
 import server/scenarios { CommandResult, run_command }
-import ./samples { pump_json }
+import ./samples { bronze_json, pump_json, stainless_json }
 
 fn pump_text() -> Text { pump_json.utf8() else panic("it's text") }
 
@@ -290,9 +290,6 @@ test "bore refuses a job with no shop, no room for a fit, or too wide a sweep" w
       == refusal("a clearance of 2001 um is over 2% of the diameter, too wide for a thin film")
   })
 }
-
-const stainless_json: [u8] = embed "../examples/stainless.json"
-const bronze_json: [u8] = embed "../examples/bronze.json"
 
 fn stainless_with_maker(maker_um: Int) -> Text {
   text = stainless_json.utf8() else panic("it's text")

@@ -1,9 +1,18 @@
-// Jobs and runs for other modules' tests.
+// Jobs, runs and other inputs for other modules' tests.
 import ./bearings { Clearance, Shop, Tolerance, Wear }
+import ./grid { Resolution }
 import ./jobs { Job }
 import ./running { Figures, Run }
 
 pub const pump_json: [u8] = embed "../examples/pump.json"
+pub const stainless_json: [u8] = embed "../examples/stainless.json"
+pub const bronze_json: [u8] = embed "../examples/bronze.json"
+
+// Few cells make a test quick.
+pub const coarse = Resolution { around: 24, along: 3 }
+
+// Turns a drawn byte into a share that's above 0, and at most 1.
+pub fn share(part: u8) -> F64 { (F64(part) + 1.0) / 256.0 }
 
 // It needs a film of 4.8 um, feeds oil at 45 C and allows 75 C.
 pub fn pump() -> Job {

@@ -1,6 +1,6 @@
 import ./grid { Groove }
+import ./samples { coarse }
 
-const coarse = Resolution { around: 24, along: 3 }
 const fed = Pressures { unit: 1e6, supply: 1e5, cavitation: 0.0 }
 
 fn grooved_at(angles: [F64]) -> Sleeve {
