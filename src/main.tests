@@ -239,44 +239,14 @@ test "choose judges cold clearances" with scenarios {
   )
 }
 
-test "bore rounds its sizes into the fit, and renews at the last clearance that passes"
-    with scenarios {
+// The whole reports of `bore` are in test/bore_*.sh, where the solver runs on every core.
+test "bore exits with 0 if it gives a fit, and 1 if it doesn't" with scenarios {
   set_time_limit(120s)
-  job = cut_cold(40, 240, 20, "\"temperature_c\": 15, {steel_in_aluminum}, \"tolerance_um\": 25")
-    .replace(`"diameter_mm": 100`, `"diameter_mm": 100.0125`)
-
-  with_job(with_only(0, job), () => {
-    expect run_command("bore job.json") == CommandResult {
-      stdout: """
-        Bore to between 100.093 and 100.117 mm at 15 C, and use VG 32.
-        That is a cold clearance of 80 to 105 um.
-        From new to 105 um, the film is at least 5.9 um and the oil at most 67 C.
-        Renew the bearing before it wears past 170 um.
-
-        """,
-    }
-  })
-}
-
-test "bore offers nothing when the acceptable clearances are too few for a fit" with scenarios {
-  set_time_limit(120s)
-  job = cut_cold(100, 280, 40, "{stainless_in_iron}, \"tolerance_um\": 30, \"wear_um\": 100")
-  with_job(with_only(0, job), () => {
-    expect run_command("bore job.json") == CommandResult {
-      exit_code: 1,
-      stdout: """
-        No listed oil is acceptable over a whole fit of 130 um.
-        Every duty needs a film of at least 4.80 um, and oil of at most 75 C.
-        Clearances are cold, as measured at 20 C.
-
-        oil    clearance (um)  verdict
-        VG 32  100             the oil would run hotter than its table goes (full load)
-        VG 32  130 to 140      the oil is too hot (full load)
-        VG 32  170 to 220      acceptable
-        VG 32  230 to 280      the film is too thin (slow roll)
-
-        """,
-    }
+  (from, exit_code, opening) = each((180, 0, "Bore to between"), (240, 1, "No listed oil"))
+  shop = "{stainless_in_iron}, \"tolerance_um\": 5, \"maker_um\": {from}"
+  with_job(with_only(0, cut_cold(from, from + 5, 5, shop)), () => {
+    answer = run_command("bore job.json")
+    expect answer.exit_code == exit_code and answer.stdout.starts_with(opening)
   })
 }
 
@@ -361,58 +331,5 @@ test "bore's other refusals come before that of the maker's fit" with scenarios 
       == refusal("shop.tolerance_um of 30 and wear_um of 31 leave no fit between 200 and 260 um")
     expect run_command("bore -", input: cut_cold(200, 2001, 20, shop))
       == refusal("a clearance of 2001 um is over 2% of the diameter, too wide for a thin film")
-  })
-}
-
-// VG 32 runs too hot at 140 um and under, and its film is too thin from 230 um.
-test "bore gives the maker's fit if it's acceptable, and otherwise the best other" with scenarios {
-  set_time_limit(120s)
-  shop = "{stainless_in_iron}, \"tolerance_um\": 20, \"maker_um\": "
-  with_job("", () => {
-    expect run_command("bore -", input: with_only(0, cut_cold(140, 220, 40, "{shop}195")))
-      == CommandResult {
-        stdout: """
-          Bore to between 100.195 and 100.215 mm at 20 C, and use VG 32.
-          That is a cold clearance of 195 to 215 um.
-          The maker's clearance is 195 um.
-          From new to 215 um, the film is at least 4.9 um and the oil at most 63 C.
-          Renew the bearing before it wears past 220 um.
-          Nothing looser was tried.
-
-          """,
-      }
-
-    expect run_command("bore -", input: with_only(0, cut_cold(140, 220, 40, "{shop}140")))
-      == CommandResult {
-        stdout: """
-          Bore to between 100.180 and 100.200 mm at 20 C, and use VG 32.
-          That is a cold clearance of 180 to 200 um.
-          The maker's clearance is 140 um, but no listed oil is acceptable over its fit.
-            VG 32 at 140 um: the oil is too hot (full load)
-          From new to 200 um, the film is at least 5.2 um and the oil at most 65 C.
-          Renew the bearing before it wears past 220 um.
-          Nothing looser was tried.
-
-          """,
-      }
-  })
-}
-
-test "bore offers nothing when the maker's fit is rejected with the rest" with scenarios {
-  set_time_limit(120s)
-  job = cut_cold(240, 280, 40, "{stainless_in_iron}, \"tolerance_um\": 20, \"maker_um\": 245")
-  with_job(with_only(0, job), () => {
-    expect run_command("bore job.json") == CommandResult {
-      exit_code: 1,
-      stdout: """
-        No listed oil is acceptable over a whole fit of 20 um.
-        Every duty needs a film of at least 4.80 um, and oil of at most 75 C.
-        Clearances are cold, as measured at 20 C.
-
-        oil    clearance (um)  verdict
-        VG 32  240 to 280      the film is too thin (slow roll)
-
-        """,
-    }
   })
 }

@@ -1,0 +1,29 @@
+#!/bin/sh
+# `choose` and `solve` on whole examples, and every exit code.
+. "$(dirname "$0")/helpers.sh"
+
+start_from pump
+run 0 choose job.json
+expect_line out '^Choose VG 68 with a clearance of 230 um\.$'
+expect_line out '^Acceptable clearances with that oil: 140 to 300 um\.$'
+expect_line out '^VG 32  110 to 200      acceptable$'
+
+run 0 solve job.json --oil 'VG 46' --clearance 140
+expect_line out 'is acceptable'
+
+run 1 solve job.json --oil 'VG 68' --clearance 100
+expect_line out 'In full load, the oil is too hot'
+
+run 2 solve missing --oil 'VG 46' --clearance 140
+expect_line err 'no such file or folder'
+
+run 0 --help
+expect_line out usage
+
+# A report that's lost mustn't pass for an acceptable answer.
+if [ -w /dev/full ]; then
+  code=0
+  "$PROGRAM" solve job.json --oil 'VG 46' --clearance 140 > /dev/full 2> err || code=$?
+  [ "$code" = 3 ] || fail "expected exit code 3 for a full disk, but got $code: $(cat err)"
+  expect_line err 'the report is incomplete'
+fi
