@@ -1,12 +1,28 @@
 // These tests run the real main on a simulated machine.
 import json
 import server/scenarios { CommandResult, run_command }
-import ./samples { bronze_json, pump_json, stainless_json }
+import ./bearings { Shop }
+import ./jobs { Sweep }
+import ./samples { bronze, pump, shop_growing, stainless }
 
-fn pump_text() -> Text { pump_json.utf8() else panic("it's text") }
+// Runs the scene with the job in the file job.json.
+fn with_job(job: Job, scene: fn()) {
+  scenarios.run(main, autostart: false, files: [("job.json", json.encode(job))], scene)
+}
 
-fn with_job(job: Str, scene: fn()) {
-  scenarios.run(main, autostart: false, files: [("job.json", job)], scene)
+fn pump_between(from: Clearance, to: Clearance, step: Clearance, shop: Shop? = none) -> Job {
+  Job { ..pump(), clearances_um: Sweep { from, to, step }, shop }
+}
+
+fn with_only(oil: Size, job: Job) -> Job { Job { ..job, oils: [job.oils[oil]] } }
+
+fn stainless_in_iron(tolerance_um: Int, wear_um: Int = 0, maker_um: Clearance? = none) -> Shop {
+  Shop { ..shop_growing(17.0, 10.5), tolerance_um, wear_um, maker_um }
+}
+
+fn with_maker(maker_um: Clearance, job: Job) -> Job {
+  shop = job.shop else panic("the job has a shop")
+  Job { ..job, shop: Shop { ..shop, maker_um } }
 }
 
 fn refusal(message: Str) -> CommandResult {
@@ -14,7 +30,7 @@ fn refusal(message: Str) -> CommandResult {
 }
 
 test "solve shows each duty's figures" with scenarios {
-  with_job(pump_text(), () => {
+  with_job(pump(), () => {
     expect run_command("solve job.json --oil 'VG 46' --clearance 140") == CommandResult {
       stdout: """
         VG 46 with a clearance of 140 um is acceptable.
@@ -38,9 +54,10 @@ test "solve shows each duty's figures" with scenarios {
 }
 
 test "solve says why it rejects a choice, and shows no figures beyond the table" with scenarios {
-  rough = pump_text().replace(`"sleeve_ra_um": 0.8`, `"sleeve_ra_um": 1.6`)
-  with_job("", () => {
-    answer = run_command("solve - --oil 'VG 32' --clearance 40", input: rough)
+  var rough = pump()
+  rough.bearing.sleeve_ra_um = 1.6
+  with_job(pump(), () => {
+    answer = run_command("solve - --oil 'VG 32' --clearance 40", input: json.encode(rough))
     expect answer.exit_code == 1
     expect answer.stdout.lines()[..3] == [
       "VG 32 with a clearance of 40 um is rejected.",
@@ -53,7 +70,7 @@ test "solve says why it rejects a choice, and shows no figures beyond the table"
 }
 
 test "a mistake in the command or the job exits with 2" with scenarios {
-  with_job(pump_text(), () => {
+  with_job(pump(), () => {
     expect run_command("solve job.json --oil castor --clearance 100")
       == refusal("the job has no oil named castor. It has VG 32, VG 46, VG 68")
     expect run_command("solve job.json --oil 'VG 32' --clearance 2001")
@@ -63,13 +80,6 @@ test "a mistake in the command or the job exits with 2" with scenarios {
     expect run_command("solve job.json --oil 'VG 32' --clearance 0").exit_code == 2
     expect run_command("solve - --oil a --clearance 1", input: "[").exit_code == 2
   })
-}
-
-fn pump_between(from: Int, to: Int, step: Int) -> Text {
-  pump_text().replace(
-    `"from": 60, "to": 300, "step": 10`,
-    "\"from\": {from}, \"to\": {to}, \"step\": {step}",
-  )
 }
 
 test "choose gives the best, its range, and a verdict on the rest" with scenarios {
@@ -99,7 +109,8 @@ test "choose gives the best, its range, and a verdict on the rest" with scenario
 
 test "choose offers nothing when every film is too thin" with scenarios {
   set_time_limit(120s)
-  rough = pump_between(200, 200, 1).replace(`"sleeve_ra_um": 0.8`, `"sleeve_ra_um": 6.3`)
+  var rough = pump_between(200, 200, 1)
+  rough.bearing.sleeve_ra_um = 6.3
   with_job(rough, () => {
     expect run_command("choose job.json") == CommandResult {
       exit_code: 1,
@@ -126,30 +137,16 @@ test "choose refuses a sweep that's too wide for a thin film" with scenarios {
 
 test "the lowest pressure isn't shown below a cavitation pressure that has many places"
     with scenarios {
-  with_job(pump_text().replace(`"cavitation_kpa": 0`, `"cavitation_kpa": -13.7896`), () => {
+  var job = pump()
+  job.supply.cavitation_kpa = -13.7896
+  with_job(job, () => {
     expect run_command("solve job.json --oil 'VG 46' --clearance 140").stdout
       .ends_with("lowest pressure (kPa)   -13.7896   -13.7896\n")
   })
 }
 
-// The pump, with this sweep and this shop.
-fn cut_cold(from: Int, to: Int, step: Int, shop: Str) -> Text {
-  pump_between(from, to, step).replace(`"duties"`, "\"shop\": \{{shop}}, \"duties\"")
-}
-
-const stainless_in_iron = `"shaft_growth_um_m_k": 17, "sleeve_growth_um_m_k": 10.5`
-const steel_in_steel = `"shaft_growth_um_m_k": 11.5, "sleeve_growth_um_m_k": 11.5`
-const steel_in_aluminum = `"shaft_growth_um_m_k": 11.5, "sleeve_growth_um_m_k": 23`
-
-// Leaves the job just this one of its oils.
-fn with_only(oil: Size, job: Str) -> Text {
-  var parsed = jobs.parse(job) catch _ { panic("the job reads") }
-  parsed.oils = [parsed.oils[oil]]
-  json.encode(parsed)
-}
-
 test "solve says that clearances are cold, and shows the warm ones" with scenarios {
-  with_job(cut_cold(60, 300, 10, "{steel_in_steel}, \"tolerance_um\": 20"), () => {
+  with_job(Job { ..pump(), shop: shop_growing(11.5, 11.5) }, () => {
     expect run_command("solve job.json --oil 'VG 68' --clearance 230") == CommandResult {
       stdout: """
         VG 68 with a clearance of 230 um is acceptable.
@@ -175,7 +172,7 @@ test "solve says that clearances are cold, and shows the warm ones" with scenari
 }
 
 test "a clearance that's acceptable warm runs at 89 C when it's cut cold" with scenarios {
-  with_job(cut_cold(60, 300, 10, "{stainless_in_iron}, \"tolerance_um\": 20"), () => {
+  with_job(stainless(), () => {
     lines = run_command("solve job.json --oil 'VG 68' --clearance 140").stdout
       .lines()
       .map(line => copy line)
@@ -186,11 +183,10 @@ test "a clearance that's acceptable warm runs at 89 C when it's cut cold" with s
 }
 
 test "solve rejects a shaft that would seize, as it warms or in cold oil" with scenarios {
-  (metals, supply_c, clearance) = each((stainless_in_iron, 45, 40), (steel_in_aluminum, -10, 35))
-  job = cut_cold(60, 300, 10, "{metals}, \"tolerance_um\": 20")
-    .replace(`"temperature_c": 45`, "\"temperature_c\": {supply_c}")
-    .replace(`{ "name": "slow roll", "load_n": 12000, "speed_rpm": 150 },`, "")
-
+  (shop, supply_c, clearance) =
+    each((shop_growing(17.0, 10.5), 45.0, 40), (shop_growing(11.5, 23.0), -10.0, 35))
+  var job = Job { ..pump(), shop, duties: [pump().duties[1]] }
+  job.supply.temperature_c = supply_c
   with_job(job, () => {
     expect run_command("solve job.json --oil 'VG 68' --clearance {clearance}") == CommandResult {
       exit_code: 1,
@@ -220,62 +216,54 @@ test "solve rejects a shaft that would seize, as it warms or in cold oil" with s
 
 test "choose judges cold clearances" with scenarios {
   set_time_limit(120s)
-  with_job(
-    with_only(2, cut_cold(140, 160, 10, "{stainless_in_iron}, \"tolerance_um\": 10")),
-    () => {
-      expect run_command("choose job.json") == CommandResult {
-        exit_code: 1,
-        stdout: """
-          No listed oil is acceptable at any clearance that was tried.
-          Every duty needs a film of at least 4.80 um, and oil of at most 75 C.
-          Clearances are cold, as measured at 20 C.
+  with_job(with_only(2, pump_between(140, 160, 10, stainless_in_iron(10))), () => {
+    expect run_command("choose job.json") == CommandResult {
+      exit_code: 1,
+      stdout: """
+        No listed oil is acceptable at any clearance that was tried.
+        Every duty needs a film of at least 4.80 um, and oil of at most 75 C.
+        Clearances are cold, as measured at 20 C.
 
-          oil    clearance (um)  verdict
-          VG 68  140 to 160      the oil is too hot (full load)
+        oil    clearance (um)  verdict
+        VG 68  140 to 160      the oil is too hot (full load)
 
-          """,
-      }
-    },
-  )
+        """,
+    }
+  })
 }
 
 // The whole reports of `bore` are in test/bore_*.sh, where the solver runs on every core.
 test "bore exits with 0 if it gives a fit, and 1 if it doesn't" with scenarios {
   set_time_limit(120s)
   (from, exit_code, opening) = each((180, 0, "Bore to between"), (240, 1, "No listed oil"))
-  shop = "{stainless_in_iron}, \"tolerance_um\": 5, \"maker_um\": {from}"
-  with_job(with_only(0, cut_cold(from, from + 5, 5, shop)), () => {
+  with_job(with_only(0, pump_between(from, from + 5, 5, stainless_in_iron(5, 0, from))), () => {
     answer = run_command("bore job.json")
     expect answer.exit_code == exit_code and answer.stdout.starts_with(opening)
   })
 }
 
 test "bore refuses a job with no shop, no room for a fit, or too wide a sweep" with scenarios {
-  shop = "{stainless_in_iron}, \"tolerance_um\": 30, \"wear_um\": 31"
-  with_job(pump_text(), () => {
+  shop = stainless_in_iron(30, 31)
+  with_job(pump(), () => {
     expect run_command("bore job.json") == refusal("bore needs a job that has a `shop`")
-    expect run_command("bore -", input: cut_cold(200, 260, 20, shop))
+    expect run_command("bore -", input: json.encode(pump_between(200, 260, 20, shop)))
       == refusal("shop.tolerance_um of 30 and wear_um of 31 leave no fit between 200 and 260 um")
-    expect run_command("bore -", input: cut_cold(200, 2001, 20, shop))
+    expect run_command("bore -", input: json.encode(pump_between(200, 2001, 20, shop)))
       == refusal("a clearance of 2001 um is over 2% of the diameter, too wide for a thin film")
   })
 }
 
-fn stainless_with_maker(maker_um: Int) -> Text {
-  text = stainless_json.utf8() else panic("it's text")
-  text.replace(`"wear_um": 60`, "\"wear_um\": 60, \"maker_um\": {maker_um}")
-}
-
 test "every command refuses a bad maker's clearance by name" with scenarios {
-  command = each("solve job.json --oil 'VG 46' --clearance 180", "choose job.json", "bore job.json")
-  with_job(stainless_with_maker(0), () => {
-    answer = run_command(command)
+  command = each("solve - --oil 'VG 46' --clearance 180", "choose -", "bore -")
+  with_job(pump(), () => {
+    job = json.encode(with_maker(165, stainless())).replace(`"maker_um":165`, `"maker_um":0`)
+    answer = run_command(command, input: job)
     expect answer.exit_code == 2 and answer.stdout == "" and answer.stderr.contains("shop.maker_um")
   })
 }
 
 test "solve doesn't use the maker's clearance, even if it's beyond the sweep" with scenarios {
-  with_job(stainless_with_maker(500), () => {
+  with_job(with_maker(500, stainless()), () => {
     expect run_command("solve job.json --oil 'VG 46' --clearance 180") == CommandResult {
       stdout: """
         VG 46 with a clearance of 180 um is acceptable.
@@ -302,34 +290,33 @@ test "solve doesn't use the maker's clearance, even if it's beyond the sweep" wi
 
 test "choose doesn't use the maker's clearance" with scenarios {
   set_time_limit(120s)
-  shop = "{stainless_in_iron}, \"tolerance_um\": 10"
+  job = with_only(1, pump_between(180, 200, 20, stainless_in_iron(10)))
   maker_um = each(185, 5000)
-  with_job(with_only(1, cut_cold(180, 200, 20, shop)), () => {
-    job = with_only(1, cut_cold(180, 200, 20, "{shop}, \"maker_um\": {maker_um}"))
-    answer = run_command("choose -", input: job)
+  with_job(job, () => {
+    answer = run_command("choose -", input: json.encode(with_maker(maker_um, job)))
     expect answer.exit_code == 0 and answer == run_command("choose job.json")
   })
 }
 
 test "bore refuses a maker's fit that starts below the sweep or ends beyond it" with scenarios {
-  bronze = bronze_json.utf8() else panic("it's text")
-  with_job(bronze.replace(`"maker_um": 77`, `"maker_um": 69`), () => {
+  with_job(with_maker(69, bronze()), () => {
     expect run_command("bore job.json")
       == refusal("shop.maker_um of 69 starts a fit of 45 um that doesn't lie between 70 and 310 um")
     for maker_um in [211, 220, 300, 2001] {
-      expect run_command("bore -", input: stainless_with_maker(maker_um)) == refusal(
-        "shop.maker_um of {maker_um} starts a fit of 90 um that doesn't lie between 120 and 300 um"
-      )
+      expect run_command("bore -", input: json.encode(with_maker(maker_um, stainless())))
+        == refusal(
+          "shop.maker_um of {maker_um} starts a fit of 90 um that doesn't lie between 120 and 300 um"
+        )
     }
   })
 }
 
 test "bore's other refusals come before that of the maker's fit" with scenarios {
-  shop = "{stainless_in_iron}, \"tolerance_um\": 30, \"wear_um\": 31, \"maker_um\": 100"
-  with_job("", () => {
-    expect run_command("bore -", input: cut_cold(200, 260, 20, shop))
+  shop = stainless_in_iron(30, 31, 100)
+  with_job(pump(), () => {
+    expect run_command("bore -", input: json.encode(pump_between(200, 260, 20, shop)))
       == refusal("shop.tolerance_um of 30 and wear_um of 31 leave no fit between 200 and 260 um")
-    expect run_command("bore -", input: cut_cold(200, 2001, 20, shop))
+    expect run_command("bore -", input: json.encode(pump_between(200, 2001, 20, shop)))
       == refusal("a clearance of 2001 um is over 2% of the diameter, too wide for a thin film")
   })
 }

@@ -1,7 +1,7 @@
 import math { pi }
 import ./bearings { Groove }
 import ./oils { Reading }
-import ./samples { coarse, shop_with }
+import ./samples { coarse, shop_growing }
 
 fn oil_between(cold: (F64, F64), hot: (F64, F64)) -> Oil {
   Oil {
@@ -352,11 +352,6 @@ test "a duty gets the first balance that a plain warm-up reaches, however far it
   } else {
     expect setup.run(coarse) == :troubled(:above_table)
   }
-}
-
-// It measures at 20 C. In a bearing that's 100 mm across, a growth of 10 is 1 um for each degree.
-fn shop_growing(shaft_growth_um_m_k: F64, sleeve_growth_um_m_k: F64) -> Shop {
-  Shop { ..shop_with(1, 0), shaft_growth_um_m_k, sleeve_growth_um_m_k }
 }
 
 fn cut_cold(clearance_um: Clearance, shaft_growth: F64, sleeve_growth: F64) -> Setup {
