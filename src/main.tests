@@ -1,9 +1,10 @@
 // These tests run the real main on a simulated machine.
 import json
 import server/scenarios { CommandResult, run_command }
-import ./bearings { Shop }
-import ./jobs { Sweep }
-import ./samples { bronze, pump, shop_growing, stainless }
+import ./bearings { Duty, Shop }
+import ./jobs { Limits, Sweep }
+import ./oils { Oil, Reading }
+import ./samples { bronze, pump, shop_growing, small, stainless }
 
 // Runs the scene with the job in the file job.json.
 fn with_job(job: Job, scene: fn()) {
@@ -66,6 +67,125 @@ test "solve says why it rejects a choice, and shows no figures beyond the table"
     ]
 
     expect answer.stdout.contains("thinnest film (um)          6.76          -\n")
+  })
+}
+
+test "solve reads standard input, and keeps its angles for a duty in reverse" with scenarios {
+  var job = small()
+  job.bearing.grooves[0].center_deg = 135.0
+  job.supply.cavitation_kpa = -30.0
+  job.duties = [
+    Duty { name: "ahead", load_n: 4000.0, speed_rpm: 1450.0, load_deg: 10.0 },
+    Duty { name: "astern", load_n: 4000.0, speed_rpm: -1450.0, load_deg: 10.0 },
+  ]
+
+  with_job(pump(), () => {
+    answer = run_command("solve - --oil 'VG 68' --clearance 80", input: json.encode(job))
+    expect answer == CommandResult {
+      stdout: """
+        VG 68 with a clearance of 80 um is acceptable.
+        Every duty needs a film of at least 4.80 um, and oil of at most 70 C.
+
+                               ahead  astern
+        thinnest film (um)     13.13   14.27
+          found at (deg)          53     322
+        eccentricity ratio     0.672   0.643
+        oil temperature (C)     60.7    57.2
+        viscosity (cSt)         28.0    31.9
+        friction (W)            76.8    85.5
+        friction torque (N m)  0.506   0.563
+        oil flow (L/min)       0.130   0.173
+        peak pressure (kPa)     5369    5180
+        lowest pressure (kPa)    -30     -30
+
+        """,
+    }
+  })
+}
+
+test "solve rejects oil that runs colder than its table, and a turbulent film" with scenarios {
+  var job = small()
+  job.duties = [
+    Duty { name: "creep", load_n: 100.0, speed_rpm: 200.0 },
+    Duty { name: "race", load_n: 500.0, speed_rpm: 30_000.0 },
+  ]
+
+  viscosity: List<Reading> = [
+    Reading { temperature_c: 45.0, cst: 8.5 },
+    Reading { temperature_c: 100.0, cst: 2.6 },
+  ]
+  job.oils = [Oil { name: "Spindle 10", viscosity }]
+  with_job(job, () => {
+    expect run_command("solve job.json --oil 'Spindle 10' --clearance 250") == CommandResult {
+      exit_code: 1,
+      stdout: """
+        Spindle 10 with a clearance of 250 um is rejected.
+          In creep, the oil would run colder than its table goes.
+          In race, the film would be turbulent.
+        Every duty needs a film of at least 4.80 um, and oil of at most 70 C.
+
+                               creep  race
+        thinnest film (um)         -     -
+          found at (deg)           -     -
+        eccentricity ratio         -     -
+        oil temperature (C)        -     -
+        viscosity (cSt)            -     -
+        friction (W)               -     -
+        friction torque (N m)      -     -
+        oil flow (L/min)           -     -
+        peak pressure (kPa)        -     -
+        lowest pressure (kPa)      -     -
+
+        """,
+    }
+  })
+}
+
+test "solve rejects a film that collapses, and gives both faults of another duty" with scenarios {
+  var job = small()
+  job.limits = Limits { max_temperature_c: 50.0, roughness_factor: 6.0 }
+  job.duties = [
+    Duty { name: "stall", load_n: 200_000.0, speed_rpm: 1.0 },
+    Duty { name: "overload", load_n: 20_000.0, speed_rpm: 2900.0 },
+  ]
+
+  with_job(job, () => {
+    expect run_command("solve job.json --oil 'VG 32' --clearance 80") == CommandResult {
+      exit_code: 1,
+      stdout: """
+        VG 32 with a clearance of 80 um is rejected.
+          In stall, the film can't carry the load.
+          In overload, the film is too thin.
+          In overload, the oil is too hot.
+        Every duty needs a film of at least 7.20 um, and oil of at most 50 C.
+
+                               stall  overload
+        thinnest film (um)         -      4.68
+          found at (deg)           -        28
+        eccentricity ratio         -     0.883
+        oil temperature (C)        -      58.2
+        viscosity (cSt)            -      16.1
+        friction (W)               -       315
+        friction torque (N m)      -      1.04
+        oil flow (L/min)           -     0.605
+        peak pressure (kPa)        -     39996
+        lowest pressure (kPa)      -         0
+
+        """,
+    }
+  })
+}
+
+test "a refusal names the oil, the field or the part that's at fault" with scenarios {
+  misspelled = json.encode(small()).replace("roughness_factor", "roughnes_factor")
+  with_job(small(), () => {
+    expect run_command("solve job.json --oil 'VG 46' --clearance 80")
+      == refusal("the job has no oil named VG 46. It has VG 32, VG 68")
+    expect run_command("choose -", input: misspelled) == refusal(
+      `"limits": line 1: roughnes_factor isn't allowed here. Did you mean roughness_factor?`
+    )
+
+    expect run_command("bore job.json") == refusal("bore needs a job that has a `shop`")
   })
 }
 

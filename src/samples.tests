@@ -7,6 +7,7 @@ import ./running { Figures, Run }
 pub const pump_json: [u8] = embed "../examples/pump.json"
 pub const stainless_json: [u8] = embed "../examples/stainless.json"
 const bronze_json: [u8] = embed "../examples/bronze.json"
+const small_json: [u8] = embed "../examples/small.json"
 
 // Few cells make a test quick.
 pub const coarse = Resolution { around: 24, along: 3 }
@@ -22,6 +23,9 @@ pub fn stainless() -> Job { example(stainless_json) }
 
 // It has a maker's clearance.
 pub fn bronze() -> Job { example(bronze_json) }
+
+// It leaves its sweep and much else at their defaults.
+pub fn small() -> Job { example(small_json) }
 
 fn example(source: [u8]) -> Job {
   jobs.parse(source) catch _ { panic("the example reads") }

@@ -1,13 +1,8 @@
 #!/bin/sh
-# `choose` and `solve` on whole examples, and every exit code.
+# Every exit code, and where its text goes.
 . "$(dirname "$0")/helpers.sh"
 
 start_from pump
-run 0 choose job.json
-expect_line out '^Choose VG 68 with a clearance of 230 um\.$'
-expect_line out '^Acceptable clearances with that oil: 140 to 300 um\.$'
-expect_line out '^VG 32  110 to 200      acceptable$'
-
 run 0 solve job.json --oil 'VG 46' --clearance 140
 expect_line out 'is acceptable'
 
