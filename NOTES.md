@@ -54,8 +54,8 @@ These are the ones that neither SPEC.md nor README.md gives.
   heat nears a balance.
 
 ### Verdicts
-- Room to spare is judged in the worst duty, against whichever limit is nearer: by the film needed over
-  the film found, and by the temperature rise over the rise allowed.
+- Room to spare is judged in the worst duty, by the film needed over the film found, and by the
+  temperature rise over the rise allowed.
 - The default roughness factor never asks for less than the usual 3 times the combined RMS roughness.
 - A film under a thousandth of the radial clearance "can't carry the load", and one whose Taylor number
   is over 41.3 "would be turbulent". If the oil that leaves doesn't match what's fed, "no steady balance
